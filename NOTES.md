@@ -1,0 +1,16 @@
+# Notes
+
+## Open questions
+- **Is a fixture still set up once every test that needs it has been skipped?** SPEC.md says that a failed setup "skips only the work that depends on it". Here a setup counts as work for its tests, so it's left out when none of them can run, even if it doesn't itself depend on the fixture that failed. No test is lost by that.
+- **May two variants of one shared fixture be up at once?** SPEC.md doesn't say. Here they may not, since an instrument can't hold two calibrations, and that's why the order of tests affects the cost. A variant may be set up again later in a run, and each of those setups has its own teardown.
+
+## Rules that must always hold
+1. Everything that was successfully set up is torn down exactly once, through failures and cancellation, and nothing else is torn down.
+2. Nothing is torn down until every test and fixture that uses it has finished.
+3. A step is only handed out once its fixtures are up, and it gets their values, in the variants that were chosen for it.
+4. Each test runs once for every combination of its variants, unless a setup that it depends on failed or the run was canceled.
+5. A caller who reports every step is never left waiting, and the run ends.
+6. Cycles, missing fixtures and shared fixtures that depend on per-test ones are refused before anything starts.
+7. The same declarations always give the same plan.
+
+## Other rules
