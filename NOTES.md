@@ -14,3 +14,6 @@
 7. The same declarations always give the same plan.
 
 ## Other rules
+- Every declaration is checked, including fixtures that no test needs. If there are several faults, one is reported.
+- Two fixtures, or two tests, can't have the same name. A test and a fixture can. Names are compared exactly.
+- A need that's listed twice counts once.

@@ -1,0 +1,145 @@
+// What the user declares, and the checks that turn it into a catalog with no names left to resolve.
+
+import graph { Graph }
+
+// A per-test fixture is set up afresh for each test. A shared one is reused while it can be.
+pub type Scope = per_test | shared
+
+// Roughly what one setup and its teardown cost, in any unit that all the fixtures have in common.
+pub type Cost = Int where it >= 0
+
+pub data Fixture<Param: Copy + Owned> {
+  name: Text,
+  needs: List<Text> = [],
+  variants: List<Param> = [],  // With none, the fixture takes no parameter.
+  cost: Cost = 1,
+  scope: Scope = :per_test,
+}
+
+pub data Test { name: Text, needs: List<Text> = [] }
+
+// In a cycle, each fixture needs the next, and the last needs the first.
+pub type Refusal =
+  | duplicate_fixture(Text)
+  | duplicate_test(Text)
+  | missing_fixture(Need)
+  | cycle(List<Text>)
+  | shared_needs_per_test(Need)
+
+// `user` is the test or the fixture that needs `fixture`.
+pub data Need { user: Text, fixture: Text }
+
+Refusal is Shown {
+  fn text(self) -> Text {
+    match self {
+      :duplicate_fixture(name) => "two fixtures are named {name}"
+      :duplicate_test(name) => "two tests are named {name}"
+      :missing_fixture(need) => "{need.user} needs {need.fixture}, but no fixture has that name"
+      :cycle(names) => "fixtures need each other: {(names + names.first_items(1)).join(" -> ")}"
+      :shared_needs_per_test(need) => "{need.user} is shared, but needs per-test {need.fixture}"
+    }
+  }
+}
+
+// A fixture is known by its position in a catalog.
+pub type FixtureId = Size
+
+pub data FixtureEntry {
+  name: Text,
+  needs: List<FixtureId>,
+  variant_count: Size,
+  cost: Cost,
+  scope: Scope,
+}
+
+// `uses` has the fixtures that the test needs, directly or through others, in the catalog's order.
+pub data TestEntry { name: Text, needs: List<FixtureId>, uses: List<FixtureId> }
+
+// The fixtures are in an order that they can be set up in, with the shared ones first.
+pub type Catalog { pub readonly fixtures: List<FixtureEntry>, pub readonly tests: List<TestEntry> }
+
+// Checks every declaration, including the fixtures that no test needs.
+pub fn Catalog.new<Param: Copy + Owned>(fixtures: [Fixture<Param>], tests: [Test]) -> Catalog {
+  ordered = setup_order(fixtures).map(position => fixtures[position])
+  ids = positions_by_name(ordered)
+
+  var entries = List<FixtureEntry>()
+  for fixture in ordered {
+    entries.push(FixtureEntry {
+      name: fixture.name,
+      needs: resolve(fixture.name, fixture.needs, ids),
+      variant_count: fixture.variants.size,
+      cost: fixture.cost,
+      scope: fixture.scope,
+    })
+  }
+
+  Catalog { tests: test_entries(tests, entries, ids), fixtures: entries }
+}
+
+// Returns the fixtures' positions, each after those of the fixtures that it needs.
+fn setup_order<Param: Copy + Owned>(fixtures: [Fixture<Param>]) -> List<Size> {
+  positions = positions_by_name(fixtures)
+  var needs = Graph.new()
+  for fixture in fixtures {
+    for position in resolve(fixture.name, fixture.needs, positions) {
+      needed = fixtures[position]
+      if fixture.scope is :shared and needed.scope is :per_test {
+        fail Refusal.shared_needs_per_test(Need { user: fixture.name, fixture: needed.name })
+      }
+
+      needs.add(position)
+    }
+
+    needs.end_node()
+  }
+
+  order = needs.reverse_toposort() catch cycle {
+    fail Refusal.cycle(cycle.nodes.map(position => fixtures[position].name))
+  }
+
+  // The sort is stable and no shared fixture needs a per-test one, so dependencies stay first.
+  order.map(position => Size(position)).sorted_by(position => fixtures[position].scope is :per_test)
+}
+
+fn positions_by_name<Param: Copy + Owned>(fixtures: [Fixture<Param>]) -> Map<Text, Size> {
+  var positions = Map<Text, Size>()
+  for position, fixture in fixtures {
+    if positions.has(fixture.name) { fail Refusal.duplicate_fixture(fixture.name) }
+    positions[fixture.name] = position
+  }
+
+  positions
+}
+
+// A name that's listed twice counts once.
+fn resolve(user: Str, needs: [Text], positions: Map<Text, Size>) -> List<Size> {
+  var found = Set<Size>()
+  for name in needs {
+    found.add(positions.get(name) else fail Refusal.missing_fixture(Need { user, fixture: name }))
+  }
+
+  found.keys()
+}
+
+fn test_entries(tests: [Test], fixtures: [FixtureEntry], ids: Map<Text, Size>) -> List<TestEntry> {
+  dependencies = Graph.of(fixtures, (edges, fixture) => edges.add_all(fixture.needs))
+  var entries = List<TestEntry>(), names = Set<Text>()
+  var is_marked = List.filled(fixtures.size, false)
+  for declared in tests {
+    if not names.add(declared.name) { fail Refusal.duplicate_test(declared.name) }
+    needs = resolve(declared.name, declared.needs, ids)
+    uses = reachable(dependencies, needs, edit is_marked).sorted()
+    entries.push(TestEntry { name: declared.name, needs, uses })
+  }
+
+  entries
+}
+
+// Returns the starts and all that they lead to. `is_marked` is scratch space that's all false
+// before and after, so that each search only costs as much as it finds.
+pub fn reachable(edges: Graph, starts: [FixtureId], edit is_marked: [Bool]) -> List<FixtureId> {
+  found = edges.mark_reached(edit is_marked, starts, (_, _) => true)
+  for id in found { is_marked[id] = false }
+  found.map(id => FixtureId(id))
+}
