@@ -17,3 +17,4 @@
 - Every declaration is checked, including fixtures that no test needs. If there are several faults, one is reported.
 - Two fixtures, or two tests, can't have the same name. A test and a fixture can. Names are compared exactly.
 - A need that's listed twice counts once.
+- A fixture with an empty list of variants takes no parameter, and its tests run once. Variants are told apart by position, so two equal ones give two cases.

@@ -11,3 +11,4 @@ pub type Cost = catalog.Cost
 pub type Test = catalog.Test
 pub type Refusal = catalog.Refusal
 pub type Need = catalog.Need
+pub type Overflow = catalog.Overflow

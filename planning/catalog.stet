@@ -25,9 +25,13 @@ pub type Refusal =
   | missing_fixture(Need)
   | cycle(List<Text>)
   | shared_needs_per_test(Need)
+  | too_many_cases(Overflow)
 
 // `user` is the test or the fixture that needs `fixture`.
 pub data Need { user: Text, fixture: Text }
+
+// Expanding this test's variants would take the plan past `max_cases`.
+pub data Overflow { test_name: Text, max_cases: Size }
 
 Refusal is Shown {
   fn text(self) -> Text {
@@ -37,6 +41,7 @@ Refusal is Shown {
       :missing_fixture(need) => "{need.user} needs {need.fixture}, but no fixture has that name"
       :cycle(names) => "fixtures need each other: {(names + names.first_items(1)).join(" -> ")}"
       :shared_needs_per_test(need) => "{need.user} is shared, but needs per-test {need.fixture}"
+      :too_many_cases(over) => "{over.test_name} takes the plan past max_cases, {over.max_cases}"
     }
   }
 }
