@@ -18,3 +18,5 @@
 - Two fixtures, or two tests, can't have the same name. A test and a fixture can. Names are compared exactly.
 - A need that's listed twice counts once.
 - A fixture with an empty list of variants takes no parameter, and its tests run once. Variants are told apart by position, so two equal ones give two cases.
+- A fixture is set up just before the first test that uses it and torn down just after the last. Fixtures that end together are torn down in the reverse of the order that they were set up in.
+- When a shared fixture changes variant, the shared fixtures that depend on it are torn down first, and set up again if they're still needed.

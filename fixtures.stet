@@ -3,6 +3,8 @@
 pub module
 
 import ./planning/catalog
+import ./planning/instance
+import ./planning/plan
 
 // What you declare, and why it may be refused.
 pub type Fixture<Param: Copy + Owned> = catalog.Fixture<Param>
@@ -12,3 +14,9 @@ pub type Test = catalog.Test
 pub type Refusal = catalog.Refusal
 pub type Need = catalog.Need
 pub type Overflow = catalog.Overflow
+
+// A plan, and how it describes its steps.
+pub type Plan<Param: Copy + Owned> = plan.Plan<Param>
+pub type Action<Param: Copy + Owned> = instance.Action<Param>
+pub type Instance<Param: Copy + Owned> = instance.Instance<Param>
+pub type Choice<Param: Copy + Owned> = instance.Choice<Param>

@@ -1,0 +1,51 @@
+// A plan ties the planner's stages together, and puts the user's parameters back into its steps.
+
+import ./cases { expand }
+import ./catalog { Catalog, Fixture, Refusal, Test }
+import ./instance { Action, Choice, Instance }
+import ./layout { StepId }
+import ./steps { Steps, lay_out }
+
+pub type Plan<Param: Copy + Owned> {
+  choices: List<List<Choice<Param>>>,  // The variants of each fixture in the catalog.
+  steps: Steps,
+}
+
+// Checks the declarations, expands their variants and orders the cases.
+// Variants multiply, so pass `max_cases` if the declarations aren't your own.
+pub fn Plan.new(
+  fixtures: [Fixture<Param>],
+  tests: [Test],
+  max_cases: Size = Size.max_items(),
+) -> Plan<Param> fails Refusal {
+  catalog = Catalog.new(fixtures, tests)
+  cases = expand(catalog, max_cases)
+  variants = Map.of(fixtures, fixture => (fixture.name, fixture.variants))
+  choices = catalog.fixtures.map(entry => {
+    variants[entry.name].map(param => Choice { fixture: entry.name, param })
+  })
+
+  Plan { choices, steps: lay_out(catalog, cases) }
+}
+
+// Lists the steps in the order that a caller gets them, if it takes one at a time and none fails.
+pub fn Plan.actions(self) -> List<Action<Param>> {
+  List.filled_by(@steps.subjects.size, step => @action(step))
+}
+
+// The sum of the costs of all the setups.
+pub fn Plan.cost(self) -> i128 { @steps.cost }
+
+fn Plan.action(self, step: StepId) -> Action<Param> {
+  match @steps.layout.kinds[step] {
+    :setup => :setup(@instance(step))
+    :case => :test(@instance(step))
+    :teardown(_) => :teardown(@instance(step))
+  }
+}
+
+fn Plan.instance(self, step: StepId) -> Instance<Param> {
+  subject = @steps.subjects[step]
+  choices = subject.picks.map(pick => @choices[pick.fixture][pick.variant])
+  Instance { name: subject.name, choices }
+}
