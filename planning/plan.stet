@@ -2,6 +2,7 @@
 
 import ./cases { expand }
 import ./catalog { Catalog, Fixture, Refusal, Test }
+import ./grouping { group }
 import ./instance { Action, Choice, Instance }
 import ./layout { StepId }
 import ./steps { Steps, lay_out }
@@ -19,7 +20,7 @@ pub fn Plan.new(
   max_cases: Size = Size.max_items(),
 ) -> Plan<Param> fails Refusal {
   catalog = Catalog.new(fixtures, tests)
-  cases = expand(catalog, max_cases)
+  cases = group(catalog, expand(catalog, max_cases))
   variants = Map.of(fixtures, fixture => (fixture.name, fixture.variants))
   choices = catalog.fixtures.map(entry => {
     variants[entry.name].map(param => Choice { fixture: entry.name, param })

@@ -1,0 +1,78 @@
+import fixtures { Cost, Fixture, Plan, Test }
+
+fn two_variants(name: Str, cost: Cost) -> Fixture<Int> {
+  Fixture { name, variants: [0, 1], cost, scope: :shared }
+}
+
+fn case_order(plan: Plan<Int>) -> List<Text> {
+  plan.actions().filter_map(action => if action is :test(case) { "{case}" } else { none })
+}
+
+fn setup_count(plan: Plan<Int>, name: Str) -> Int {
+  plan.actions().count(action => action is :setup(fixture) and fixture.name == name)
+}
+
+test "tests take turns on each variant, in the order that they were declared" {
+  tests = [Test { name: "t", needs: ["db"] }, Test { name: "u", needs: ["db"] }]
+  plan = Plan<Int>.new([two_variants("db", 10)], tests)
+  expect case_order(plan) == ["t[db=0]", "u[db=0]", "t[db=1]", "u[db=1]"]
+  expect plan.cost() == 20
+}
+
+test "the costlier fixture switches least, and the cheaper one keeps its variant meanwhile" {
+  tests = [Test { name: "t", needs: ["a", "b"] }]
+  costly_a = Plan<Int>.new([two_variants("a", 100), two_variants("b", 1)], tests)
+  expect case_order(costly_a) == ["t[a=0, b=0]", "t[a=0, b=1]", "t[a=1, b=1]", "t[a=1, b=0]"]
+  expect costly_a.cost() == 203
+
+  costly_b = Plan<Int>.new([two_variants("a", 1), two_variants("b", 100)], tests)
+  expect case_order(costly_b) == ["t[a=0, b=0]", "t[a=1, b=0]", "t[a=1, b=1]", "t[a=0, b=1]"]
+  expect costly_b.cost() == 203
+}
+
+test "a test that needs only the cheaper fixture adds no setup" {
+  tests = [Test { name: "t", needs: ["b"] }, Test { name: "u", needs: ["a", "b"] }]
+  expect Plan<Int>.new([two_variants("a", 100), two_variants("b", 1)], tests).cost() == 203
+}
+
+test "a switch also costs the shared fixtures above it, if a test uses them" {
+  declared: List<Fixture<Int>> = [
+    two_variants("browser", 10),
+    two_variants("db", 1),
+    Fixture { name: "seed", needs: ["db"], cost: 100, scope: :shared },
+  ]
+
+  seeded = Plan<Int>.new(declared, [Test { name: "t", needs: ["browser", "seed"] }])
+  expect setup_count(seeded, "seed") == 2 and setup_count(seeded, "browser") == 3
+
+  bare = Plan<Int>.new(declared, [Test { name: "t", needs: ["browser", "db"] }])
+  expect setup_count(bare, "db") == 3 and setup_count(bare, "browser") == 2
+}
+
+test "a per-test fixture's cost doesn't affect the order, since it's never reused" {
+  declared: List<Fixture<Int>> = [
+    Fixture { name: "user", variants: [0, 1], cost: 1000 },
+    two_variants("db", 1),
+  ]
+
+  plan = Plan<Int>.new(declared, [Test { name: "t", needs: ["user", "db"] }])
+  expect setup_count(plan, "db") == 2 and setup_count(plan, "user") == 4
+}
+
+test "with every combination in use, each case after the first costs one setup" (
+  costs: [u8; 4],
+  counts: [u8; 4],
+) {
+  declared = List.filled_by(4, n => Fixture<Int> {
+    name: "{n}",
+    variants: List.filled_by(1 + Int(counts[n]) % 3, variant => variant),
+    cost: costs[n],
+    scope: :shared,
+  })
+
+  plan = Plan<Int>.new(declared, [Test { name: "t", needs: ["0", "1", "2", "3"] }])
+  expect plan.actions().count(action => action is :setup(_)) == 4 + case_order(plan).size - 1
+
+  costliest = try declared.first_where(fixture => costs.all(cost => cost <= fixture.cost))
+  expect setup_count(plan, costliest.name) == costliest.variants.size
+}
