@@ -1,0 +1,215 @@
+// Tracks one run of a layout, and decides which of its steps are performed and which are skipped.
+//
+// Every step goes through the schedule, even one that's skipped. So failures and cancellation never
+// change the order of steps, and a teardown can't be lost or come early.
+
+import ../planning/layout { Layout, StepId }
+import ./schedule { Schedule }
+
+pub type Status =
+  | pending
+  | running
+  | succeeded
+  | failed
+  | blocked(StepId)  // A case that was skipped because this setup failed.
+  | canceled  // A case that hadn't started when the run was canceled.
+  | unneeded  // A setup with no case left to use it, or a teardown with nothing to tear down.
+
+pub type Turn = perform(StepId) | wait | finished
+
+pub type Tracker {
+  pub readonly layout: Layout,
+  pub readonly statuses: List<Status>,
+  pub readonly is_canceled: Bool,
+  schedule: Schedule,
+}
+  claim @statuses.size == @layout.kinds.size and @schedule.waits_for == @layout.waits_for
+  claim @layout.is_complete()
+  claim every step in 0..@statuses.size { @agrees_with_schedule(step) }
+
+  // A step is only performed if all the setups that it uses succeeded.
+  claim every step in 0..@statuses.size {
+    if @was_handed_out(step) {
+      every setup in @layout.uses[step] { @statuses[setup] is :succeeded }
+    }
+  }
+
+  // A teardown is performed if its setup succeeded, and only then.
+  claim every step in 0..@statuses.size {
+    if @layout.kinds[step] is :teardown(setup) and @statuses[step] is not :pending {
+      @was_handed_out(step) == (@statuses[setup] is :succeeded)
+    }
+  }
+
+  // Once a teardown has begun, nothing that uses its fixture is running or still to come.
+  claim every step in 0..@statuses.size {
+    if @layout.kinds[step] is :teardown(setup) and @was_handed_out(step) {
+      every user in 0..@statuses.size {
+        if @layout.uses[user].has(setup) { @statuses[user] is not :pending | :running }
+      }
+    }
+  }
+
+  // A case is only skipped for a setup of its own that failed, or for a cancellation.
+  claim every step in 0..@statuses.size {
+    match @statuses[step] {
+      :blocked(setup) => @layout.uses[step].has(setup) and @statuses[setup] is :failed
+      :canceled => @is_canceled
+      :unneeded => @layout.kinds[step] is not :case
+      :pending | :running | :succeeded | :failed => true
+    }
+  }
+
+  // A case that's still to run can count on all of its setups.
+  claim every step in 0..@statuses.size {
+    if @is_pending_case(step) {
+      not @is_canceled and every setup in @layout.uses[step] {
+        @statuses[setup] is :pending | :running | :succeeded
+      }
+    }
+  }
+
+  // No step is handed out twice, since none goes back to pending, and no result is rewritten.
+  claim every pub method {
+    identical(@layout, old @layout)
+      and every step in 0..@statuses.size { may_become(old @statuses[step], @statuses[step]) }
+  }
+
+pub fn Tracker.new(take layout: Layout) -> Tracker {
+  require layout.is_complete()
+  claim identical(result.layout, old layout) and not result.is_canceled
+  claim every status in result.statuses { status is :pending }
+
+  Tracker {
+    statuses: List.filled(layout.kinds.size, Status.pending),
+    is_canceled: false,
+    schedule: Schedule.new(layout.waits_for),
+    layout,
+  }
+}
+
+// Hands out the earliest step that's ready, and skips the ones on the way that have nothing to do.
+pub fn Tracker.next(edit self) -> Turn {
+  claim @is_canceled == old @is_canceled
+  claim if result is :perform(step) {
+    step < @statuses.size and old @statuses[step] is :pending and @statuses[step] is :running
+  }
+
+  claim every step in 0..@statuses.size {
+    result == :perform(step)
+      or @statuses[step] == old @statuses[step]
+      or @statuses[step] is :unneeded
+  }
+
+  claim if @is_canceled and result is :perform(step) { @layout.kinds[step] is :teardown(_) }
+
+  // The caller is only told to wait for a step that it has yet to report.
+  claim if result is :wait {
+    any status in @statuses { status is :running }
+  }
+
+  claim if result is :finished {
+    every status in @statuses { status is not :pending | :running }
+  }
+
+  // A finished run has left nothing set up.
+  claim every setup in 0..@statuses.size {
+    if result is :finished and @layout.kinds[setup] is :setup and @statuses[setup] is :succeeded {
+      @layout.teardowns[setup] is some(teardown) and @statuses[teardown] is :succeeded | :failed
+    }
+  }
+
+  loop {
+    if @advance() is some(turn) { return turn }
+  }
+}
+
+// Takes one step from the schedule. Returns none if it skipped that step.
+fn Tracker.advance(edit self) -> Turn? {
+  step = @schedule.start_next() else {
+    return if @schedule.started_count > 0 { :wait } else { :finished }
+  }
+
+  if @statuses[step] is :pending {
+    if is_needed(step, @layout, @statuses) {
+      @statuses[step] = :running
+      return :perform(step)
+    }
+
+    @statuses[step] = :unneeded
+  }
+
+  @schedule.end(step)
+  none
+}
+
+// Records how a step went. A failed setup blocks the cases that use it.
+pub fn Tracker.report(edit self, step: StepId, is_success: Bool) {
+  require step < @statuses.size and @statuses[step] is :running
+  claim @statuses[step] == if is_success { :succeeded } else { :failed }
+  claim @is_canceled == old @is_canceled
+  claim every other in 0..@statuses.size {
+    other == step or @statuses[other] == old @statuses[other] or @statuses[other] == :blocked(step)
+  }
+
+  if is_success {
+    @statuses[step] = :succeeded
+  } else {
+    @statuses[step] = :failed
+    for user in @layout.users[step] {
+      if @layout.kinds[user] is :case and @statuses[user] is :pending {
+        @statuses[user] = :blocked(step)
+      }
+    }
+  }
+
+  @schedule.end(step)
+}
+
+// Gives up the cases that haven't started, which leaves no setup needed.
+pub fn Tracker.cancel(edit self) {
+  claim @is_canceled
+  claim every step in 0..@statuses.size {
+    @statuses[step]
+      == if (old self).is_pending_case(step) { :canceled } else { old @statuses[step] }
+  }
+
+  if @is_canceled { return }
+  @is_canceled = true
+  for step, kind in @layout.kinds {
+    if kind is :case and @statuses[step] is :pending { @statuses[step] = :canceled }
+  }
+}
+
+// Whether a pending step whose turn has come has anything to do.
+fn is_needed(step: StepId, layout: Layout, statuses: [Status]) -> Bool {
+  match layout.kinds[step] {
+    :setup =>
+      layout.users[step].any(user => layout.kinds[user] is :case and statuses[user] is :pending)
+    :case => true
+    :teardown(setup) => statuses[setup] is :succeeded
+  }
+}
+
+pub spec fn Tracker.was_handed_out(self, step: Int) -> Bool {
+  @statuses[step] is :running | :succeeded | :failed
+}
+
+pub spec fn Tracker.is_pending_case(self, step: Int) -> Bool {
+  @layout.kinds[step] is :case and @statuses[step] is :pending
+}
+
+pub spec fn may_become(before: Status, after: Status) -> Bool {
+  before == after or before is :pending or (before is :running and after is :succeeded | :failed)
+}
+
+// A case that's skipped gets its status at once, and goes through the schedule later.
+spec fn Tracker.agrees_with_schedule(self, step: Int) -> Bool {
+  match @statuses[step] {
+    :pending => @schedule.is_waiting(step)
+    :running => @schedule.stages[step] is :started
+    :succeeded | :failed | :unneeded => @schedule.stages[step] is :ended
+    :blocked(_) | :canceled =>
+      @layout.kinds[step] is :case and @schedule.stages[step] is not :started
+  }
+}
