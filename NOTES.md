@@ -23,3 +23,5 @@
 - A teardown that fails isn't tried again. It counts as done, so the fixtures under it are still torn down, and the fixture's next variant is still set up.
 - A setup that fails gets no teardown, so it has to undo its own partial work. If the plan sets that fixture up again for other tests, it's tried again then.
 - A cancellation doesn't recall the steps that are out. Their reports count as usual, and a test that had already been skipped keeps its reason.
+- A step gets the values of the fixtures in its own `needs`, and not of those under them. It gets the parameters of both.
+- A step has to be reported to the run that it came from. Giving it to another is the caller's bug, which panics if that run's step of the same number isn't out, and otherwise goes unnoticed.

@@ -5,6 +5,7 @@ pub module
 import ./planning/catalog
 import ./planning/instance
 import ./planning/plan
+import ./running/run
 
 // What you declare, and why it may be refused.
 pub type Fixture<Param: Copy + Owned> = catalog.Fixture<Param>
@@ -20,3 +21,11 @@ pub type Plan<Param: Copy + Owned> = plan.Plan<Param>
 pub type Action<Param: Copy + Owned> = instance.Action<Param>
 pub type Instance<Param: Copy + Owned> = instance.Instance<Param>
 pub type Choice<Param: Copy + Owned> = instance.Choice<Param>
+
+// A run of a plan, and the steps that it hands out.
+pub type Run<Param: Copy + Owned, Value: Owned, Error: Copy + Owned> = run.Run<Param, Value, Error>
+pub type Next<Param: Copy + Owned, Value: Owned> = run.Next<Param, Value>
+pub type SetupStep<Param: Copy + Owned, Value: Owned> = run.SetupStep<Param, Value>
+pub type TestStep<Param: Copy + Owned, Value: Owned> = run.TestStep<Param, Value>
+pub type TeardownStep<Param: Copy + Owned, Value: Owned> = run.TeardownStep<Param, Value>
+pub type Inputs<Value: Owned> = run.Inputs<Value>

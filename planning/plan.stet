@@ -4,7 +4,7 @@ import ./cases { expand }
 import ./catalog { Catalog, Fixture, Refusal, Test }
 import ./grouping { group }
 import ./instance { Action, Choice, Instance }
-import ./layout { StepId }
+import ./layout { Layout, StepId }
 import ./steps { Steps, lay_out }
 
 pub type Plan<Param: Copy + Owned> {
@@ -31,22 +31,31 @@ pub fn Plan.new(
 
 // Lists the steps in the order that a caller gets them, if it takes one at a time and none fails.
 pub fn Plan.actions(self) -> List<Action<Param>> {
-  List.filled_by(@steps.subjects.size, step => @action(step))
+  List.filled_by(@steps.subjects.size, step => action_at(self, step))
 }
 
 // The sum of the costs of all the setups.
 pub fn Plan.cost(self) -> i128 { @steps.cost }
 
-fn Plan.action(self, step: StepId) -> Action<Param> {
-  match @steps.layout.kinds[step] {
-    :setup => :setup(@instance(step))
-    :case => :test(@instance(step))
-    :teardown(_) => :teardown(@instance(step))
+// The rest is for a run. These aren't methods, since those would be exported along with Plan.
+
+pub fn layout_of<Param: Copy + Owned>(plan: Plan<Param>) -> Layout { plan.steps.layout }
+
+pub fn action_at<Param: Copy + Owned>(plan: Plan<Param>, step: StepId) -> Action<Param> {
+  match plan.steps.layout.kinds[step] {
+    :setup => :setup(instance_at(plan, step))
+    :case => :test(instance_at(plan, step))
+    :teardown(_) => :teardown(instance_at(plan, step))
   }
 }
 
-fn Plan.instance(self, step: StepId) -> Instance<Param> {
-  subject = @steps.subjects[step]
-  choices = subject.picks.map(pick => @choices[pick.fixture][pick.variant])
+pub fn instance_at<Param: Copy + Owned>(plan: Plan<Param>, step: StepId) -> Instance<Param> {
+  subject = plan.steps.subjects[step]
+  choices = subject.picks.map(pick => plan.choices[pick.fixture][pick.variant])
   Instance { name: subject.name, choices }
+}
+
+// The fixtures that a step's declaration names, each with the setup that makes its value.
+pub fn inputs_at<Param: Copy + Owned>(plan: Plan<Param>, step: StepId) -> List<(Str, StepId)> {
+  plan.steps.subjects[step].inputs.map(setup => (plan.steps.subjects[setup].name[..], setup))
 }
