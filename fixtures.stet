@@ -6,6 +6,7 @@ import ./planning/catalog
 import ./planning/instance
 import ./planning/plan
 import ./running/run
+import ./running/summary
 
 // What you declare, and why it may be refused.
 pub type Fixture<Param: Copy + Owned> = catalog.Fixture<Param>
@@ -29,3 +30,11 @@ pub type SetupStep<Param: Copy + Owned, Value: Owned> = run.SetupStep<Param, Val
 pub type TestStep<Param: Copy + Owned, Value: Owned> = run.TestStep<Param, Value>
 pub type TeardownStep<Param: Copy + Owned, Value: Owned> = run.TeardownStep<Param, Value>
 pub type Inputs<Value: Owned> = run.Inputs<Value>
+
+// How a run went.
+pub type Summary<Param: Copy + Owned, Error: Copy + Owned> = summary.Summary<Param, Error>
+pub type CaseResult<Param: Copy + Owned, Error: Copy + Owned> = summary.CaseResult<Param, Error>
+pub type Outcome<Param: Copy + Owned, Error: Copy + Owned> = summary.Outcome<Param, Error>
+
+pub type FixtureFailure<Param: Copy + Owned, Error: Copy + Owned> =
+  summary.FixtureFailure<Param, Error>

@@ -3,6 +3,7 @@
 import ../planning/instance { Instance }
 import ../planning/layout { StepId }
 import ../planning/plan { Plan, inputs_at, instance_at, layout_of }
+import ./summary { Summary, summarize }
 import ./tracker { Tracker }
 
 // The values of the fixtures that a test or a fixture listed in `needs`, by name. They're shared
@@ -119,3 +120,6 @@ fn Run.record_failure(edit self, id: StepId, take error: Error) {
 // Stops handing out setups and tests. Report the steps that are out, and keep calling `next` for
 // the teardowns until it returns `:finished`.
 pub fn Run.cancel(edit self) { @tracker.cancel() }
+
+// Says how the run has gone so far. That's final once `next` has returned `:finished`.
+pub fn Run.summary(self) -> Summary<Param, Error> { summarize(@plan, @tracker.statuses, @errors) }

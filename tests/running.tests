@@ -123,3 +123,51 @@ test "a run that's canceled before it starts does nothing" {
   run.cancel()
   expect perform_rest(edit run).is_empty()
 }
+
+fn summary_lines(run: SampleRun) -> List<Text> {
+  summary = run.summary()
+  summary.results.map(entry => "{entry.case} {entry.outcome}")
+    + summary.fixture_failures.map(failure => "{failure.action}: {failure.error}")
+}
+
+test "a run is only a success once its last teardown has been reported" {
+  var run = sample_run()
+  for _ in 0..14 { _ = perform_next(edit run) }
+  expect run.summary().results.all(entry => entry.outcome is :passed)
+  expect not run.summary().is_success()
+
+  expect perform_rest(edit run) == ["tear down <db[db=16]>"]
+  expect run.summary().is_success()
+}
+
+test "the summary names the setup that a test was skipped for" {
+  var run = sample_run()
+  _ = perform_rest(edit run, failing: first_variant[0])
+  expect summary_lines(run) == [
+    "export[db=15] skipped(db[db=15])",
+    "parse passed",
+    "export[db=16] passed",
+    "set up db[db=15]: no luck",
+  ]
+
+  expect run.summary().is_finished and not run.summary().is_success()
+}
+
+test "a failed teardown spoils a run whose tests all passed" {
+  var run = sample_run()
+  _ = perform_rest(edit run, failing: first_variant[6])
+  expect summary_lines(run)[3..] == ["tear down db[db=15]: stuck"]
+  expect not run.summary().is_success()
+}
+
+test "the summary tells failed, unfinished and canceled tests apart" {
+  var run = sample_run()
+  for _ in 0..4 { _ = perform_next(edit run, failing: first_variant[3]) }
+  expect run.summary().results.map(entry => entry.outcome)
+    == [:failed("wrong"), :unfinished, :unfinished]
+
+  run.cancel()
+  _ = perform_rest(edit run)
+  expect run.summary().results.map(entry => entry.outcome)
+    == [:failed("wrong"), :canceled, :canceled]
+}
