@@ -1,0 +1,84 @@
+import fixtures { Action, Plan }
+import random
+import ./audit { Audit, Step }
+import ./suites { key, random_suite }
+
+// Performs one step at a time, to the end.
+fn run_serially(edit auditor: Audit, is_success: fn(Action<Int>) -> Bool) {
+  loop {
+    (number, step) = auditor.next()
+    if step is :wait { panic("a serial caller was told to wait") }
+    is_finished = step is :finished
+    auditor.report(number, step, is_finished or is_success(auditor.actions()[number]))
+    if is_finished { break }
+  }
+
+  auditor.check_summary()
+}
+
+test "the rules hold however steps overlap, fail or are canceled" (seed: u64) {
+  var rng = random.new(seed)
+  var auditor = Audit.new(random_suite(edit rng)), out = List<(Int, Step)>()
+  workers = [1, 2, 4, 1000][rng.below(4)]
+  failure_percent = [0, 5, 30][rng.below(3)]
+  cancel_at = rng.below(100)
+
+  var turn = 0, is_finished = false
+  while not is_finished {
+    if turn == cancel_at { auditor.cancel() }
+    turn += 1
+    if out.is_empty() or (out.size < workers and rng.below(3) > 0) {
+      (number, step) = auditor.next()
+      is_finished = step is :finished
+      if step is :wait | :finished {
+        auditor.report(number, step, true)
+      } else {
+        out.push((number, step))
+      }
+    } else {
+      (number, step) = out.swap_remove(rng.below(out.size))
+      auditor.report(number, step, is_success: rng.below(100) >= failure_percent)
+    }
+  }
+
+  for _ in take out { panic("the run finished with a step out") }
+  auditor.check_summary()
+}
+
+test "a serial run follows the plan, which is repeatable and costs what it says" (seed: u64) {
+  var rng = random.new(seed)
+  suite = random_suite(edit rng)
+  var auditor = Audit.new(suite)
+  run_serially(edit auditor, _ => true)
+
+  plan = Plan<Int>.new(suite.declared, suite.tests)
+  setups =
+    plan.actions().filter_map(action => if action is :setup(fixture) { fixture } else { none })
+  expect auditor.actions() == plan.actions()
+  expect plan.cost() == setups.sum(fixture => suite.fixture(fixture.name).cost)
+
+  // A shared fixture that has only one way to be set up is set up once, if any test uses it.
+  for fixture in suite.declared {
+    count = setups.count(setup => setup.name == fixture.name)
+    if not suite.tests.any(declared => suite.closure(declared.name).has(fixture.name)) {
+      expect count == 0
+    } else if fixture.scope is :shared and suite.instances(fixture.name).size == 1 {
+      expect count == 1
+    }
+  }
+}
+
+test "when one fixture always fails, exactly the cases that depend on it are lost" (seed: u64) {
+  var rng = random.new(seed)
+  suite = random_suite(edit rng)
+  broken = try rng.choice(suite.instances(suite.declared[0].name))
+  var auditor = Audit.new(suite)
+  run_serially(
+    edit auditor,
+    action => not (action is :setup(fixture) and key(fixture) == key(broken)),
+  )
+
+  ran = auditor.actions().filter_map(action => if action is :test(case) { key(case) } else { none })
+  cases = suite.tests.flat_map(declared => suite.instances(declared.name))
+  expect ran.sorted() == cases.filter(case => not suite.depends_on(case, broken)).map(key).sorted()
+}

@@ -1,0 +1,80 @@
+// Random declarations, and what SPEC.md says they mean, worked out without the package's help.
+
+import fixtures { Choice, Fixture, Instance, Test }
+import random
+
+pub data Suite { declared: List<Fixture<Int>>, tests: List<Test> }
+
+// Makes valid declarations in a shuffled order. Some list a need twice.
+pub fn random_suite(edit rng: random.Rng) -> Suite {
+  var declared = List<Fixture<Int>>(), tests = List<Test>()
+  for n in 0..1 + rng.below(7) {
+    is_shared = rng.below(3) > 0
+    allowed = declared.filter(fixture => fixture.scope is :shared or not is_shared)
+    variant_count = [0, 0, 0, 1, 2, 2, 3][rng.below(7)]
+    declared.push(Fixture {
+      name: "f{n}",
+      needs: random_needs(allowed, edit rng),
+      variants: List.filled_by(variant_count, variant => 10 * n + variant),
+      cost: [0, 1, 1, 10, 100][rng.below(5)],
+      scope: if is_shared { :shared } else { :per_test },
+    })
+  }
+
+  for n in 0..1 + rng.below(4) {
+    tests.push(Test { name: "t{n}", needs: random_needs(declared, edit rng) })
+  }
+
+  rng.shuffle(edit declared)
+  Suite { declared, tests }
+}
+
+fn random_needs(allowed: [Fixture<Int>], edit rng: random.Rng) -> List<Text> {
+  var needs = List<Text>()
+  for _ in 0..rng.below(4) {
+    if rng.choice(allowed) is some(fixture) { needs.push(fixture.name) }
+  }
+
+  needs
+}
+
+pub fn Suite.fixture(self, name: Str) -> Fixture<Int> {
+  @declared.first_where(fixture => fixture.name == name) else panic("no fixture is named {name}")
+}
+
+// The direct needs of a test or a fixture. No test of a random suite has a fixture's name.
+pub fn Suite.needs(self, name: Str) -> List<Text> {
+  @tests.first_where(declared => declared.name == name)?.needs else @fixture(name).needs
+}
+
+// The fixtures that a test or a fixture depends on, directly or not, and a fixture itself.
+pub fn Suite.closure(self, name: Str) -> Set<Text> {
+  var names = Set<Text>()
+  if @declared.any(fixture => fixture.name == name) { names.add(name) }
+  for needed in @needs(name) { names.add_all(@closure(needed)) }
+  names
+}
+
+// Every combination of variants that a test or a fixture can have.
+pub fn Suite.instances(self, name: Str) -> List<Instance<Int>> {
+  var combinations: List<List<Choice<Int>>> = [[]]
+  for fixture in @closure(name) {
+    variants = @fixture(fixture).variants
+    if variants.is_empty() { continue }
+    combinations = combinations.flat_map(chosen => {
+      variants.map(param => chosen + [Choice { fixture, param }])
+    })
+  }
+
+  combinations.map(choices => Instance { name, choices })
+}
+
+// Whether `user` depends on this fixture, in these variants.
+pub fn Suite.depends_on(self, user: Instance<Int>, fixture: Instance<Int>) -> Bool {
+  @closure(user.name).has(fixture.name) and fixture.choices.all(choice => user.choices.has(choice))
+}
+
+// Identifies an instance, whatever order its choices are in.
+pub fn key(instance: Instance<Int>) -> Text {
+  "{instance.name} {instance.choices.map(choice => (choice.fixture, choice.param)).sorted()}"
+}
