@@ -64,6 +64,8 @@ fn Builder.add_setup(edit self, id: LifetimeId, after: [StepId]) {
   lifetime = @lifetimes[id]
   entry = @catalog.fixtures[lifetime.fixture]
   inputs = @setups_of(lifetime.needs)
+
+  // allow(slow-guard): the layout's proofs rest on this check of the step's fixtures.
   @setups.push(@steps.layout.add_setup(inputs, after))
   @steps.subjects.push(Subject { name: entry.name, picks: lifetime.picks, inputs })
   @steps.cost += entry.cost
@@ -71,12 +73,16 @@ fn Builder.add_setup(edit self, id: LifetimeId, after: [StepId]) {
 
 fn Builder.add_case(edit self, case: Case, usage: Usage) {
   name = @catalog.tests[case.test_index].name
+
+  // allow(slow-guard): the layout's proofs rest on this check of the step's fixtures.
   _ = @steps.layout.add_case(@setups_of(usage.uses))
   @steps.subjects.push(Subject { name, picks: case.picks, inputs: @setups_of(usage.needs) })
 }
 
 fn Builder.add_teardown(edit self, id: LifetimeId) {
   setup = @setups[id]
+
+  // allow(slow-guard): the layout's proofs rest on this check of the step's fixtures.
   @last_teardowns[@lifetimes[id].fixture] = @steps.layout.add_teardown(setup)
   @steps.subjects.push(@steps.subjects[setup])
 }

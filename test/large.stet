@@ -1,0 +1,112 @@
+// Plans and runs suites that are large in different ways, with as many steps out at once as the run
+// allows, first with no failures and then with one setup in a thousand failing.
+import fixtures { Fixture, Next, Plan, Refusal, Run, Summary, Test }
+
+fn shared_fixture(name: Str, variant_count: Size, take needs: List<Text> = []) -> Fixture<Int> {
+  Fixture { name, needs, variants: List.filled_by(variant_count, n => n), scope: :shared }
+}
+
+fn many_tests(count: Size) -> Plan<Int> {
+  declared: List<Fixture<Int>> = [
+    shared_fixture("db", 2),
+    shared_fixture("seed", 0, ["db"]),
+    Fixture { name: "session", needs: ["seed"] },
+  ]
+
+  Plan<Int>.new(declared, List.filled_by(count, n => Test { name: "t{n}", needs: ["session"] }))
+}
+
+fn deep_chain(depth: Size) -> Plan<Int> {
+  declared = List.filled_by(depth, n => {
+    if n == depth - 1 { shared_fixture("f{n}", 2) } else { shared_fixture("f{n}", 0, ["f{n + 1}"]) }
+  })
+
+  Plan<Int>.new(declared, [Test { name: "t", needs: ["f0"] }])
+}
+
+// Each test has a fixture of its own.
+fn unrelated_fixtures(count: Size) -> Plan<Int> {
+  declared = List.filled_by(count, n => shared_fixture("f{n}", 2))
+  Plan<Int>.new(declared, List.filled_by(count, n => Test { name: "t{n}", needs: ["f{n}"] }))
+}
+
+fn one_test_needing(declared: [Fixture<Int>]) -> Plan<Int> {
+  Plan<Int>.new(declared, [Test { name: "t", needs: declared.map(fixture => fixture.name) }])
+}
+
+fn wide(count: Size, variant_count: Size) -> Plan<Int> {
+  one_test_needing(List.filled_by(count, n => shared_fixture("f{n}", variant_count)))
+}
+
+// Half of the fixtures are shared, and half are per-test.
+fn wide_and_mixed(count: Size) -> Plan<Int> {
+  one_test_needing(List.filled_by(count, n => Fixture<Int> {
+    name: "f{n}",
+    scope: if n % 2 == 0 { :shared } else { :per_test },
+  }))
+}
+
+fn check(title: Str, case_count: Size, make_plan: fn() -> Plan<Int> fails Refusal) {
+  start = Clock.monotonic()
+  plan = make_plan()
+  for has_failures in [false, true] {
+    summary = run_to_end(plan, has_failures)
+    if summary.results.size != case_count { panic("{title} has {summary.results.size} cases") }
+    if summary.is_success() == has_failures { panic("{title} has the wrong verdict") }
+  }
+
+  Console.print("{title}: planned, and run twice, in {Clock.monotonic() - start}")
+}
+
+fn run_to_end(plan: Plan<Int>, has_failures: Bool) -> Summary<Int, Text> {
+  var run = Run<Int, Int, Text>.new(plan)
+  var setups = 0, still_up = 0
+  loop {
+    steps = take_ready_steps(edit run)
+    is_finished = steps.is_empty()
+    for next in take steps {
+      match take next {
+        :setup(step) => {
+          setups += 1
+          if has_failures and setups % 1000 == 0 {
+            run.setup_failed(step, "unlucky")
+          } else {
+            still_up += 1
+            run.setup_succeeded(step, setups)
+          }
+        }
+        :test(step) => run.test_passed(step)
+        :teardown(step) => {
+          still_up -= 1
+          run.teardown_succeeded(step)
+        }
+        :wait | :finished => panic("only steps were taken")
+      }
+    }
+
+    if is_finished { break }
+  }
+
+  if still_up != 0 { panic("{still_up} fixtures were left up") }
+  run.summary()
+}
+
+fn take_ready_steps(edit run: Run<Int, Int, Text>) -> List<Next<Int, Int>> {
+  var steps = List<Next<Int, Int>>()
+  loop {
+    match run.next() {
+      :wait | :finished => return steps
+      step => steps.push(step)
+    }
+  }
+}
+
+fn main() {
+  check("many tests", 200_000, () => many_tests(100_000))
+  check("a deep chain", 2, () => deep_chain(100_000))
+  check("unrelated fixtures", 100_000, () => unrelated_fixtures(50_000))
+  check("many combinations", 65_536, () => wide(16, variant_count: 2))
+  check("many variants", 100_000, () => wide(1, variant_count: 100_000))
+  check("many needs", 1, () => wide(20_000, variant_count: 1))
+  check("many needs of both scopes", 1, () => wide_and_mixed(2_000))
+}
