@@ -61,7 +61,7 @@ pub fn Schedule.new(take waits_for: List<List<StepId>>) -> Schedule {
 
 // Starts the earliest step that's ready, if there is one.
 pub fn Schedule.start_next(edit self) -> StepId? {
-  claim @waits_for == old @waits_for
+  claim @waits_for == old @waits_for and @unended_count() == (old self).unended_count()
   claim if result is some(step) {
     step < @stages.size and (old self).is_waiting(step) and @stages[step] is :started
   }
@@ -97,6 +97,7 @@ pub fn Schedule.start_next(edit self) -> StepId? {
 fn Schedule.examine_first(edit self) -> StepId? {
   require not @queue.is_empty()
   claim @waits_for == old @waits_for and @queue.size == old @queue.size - 1
+  claim @unended_count() == (old self).unended_count()
   claim if result is some(step) {
     step < @stages.size and (old self).is_waiting(step) and @stages[step] is :started
   }
@@ -109,6 +110,8 @@ fn Schedule.examine_first(edit self) -> StepId? {
 
   // Searching from the back finds the step that's likely to end last, so few are parked twice.
   while @unchecked[step] > 0 {
+    decreases @unchecked[step]
+
     blocker = @waits_for[step][@unchecked[step] - 1]
     if @stages[blocker] is not :ended {
       @stages[step] = :parked(blocker)
@@ -127,6 +130,7 @@ fn Schedule.examine_first(edit self) -> StepId? {
 pub fn Schedule.end(edit self, step: StepId) {
   require step < @stages.size and @stages[step] is :started
   claim @waits_for == old @waits_for and @stages[step] is :ended
+  claim @unended_count() == (old self).unended_count() - 1
   claim every other in 0..@stages.size {
     other == step or same_progress(@stages[other], old @stages[other])
   }
@@ -145,6 +149,7 @@ pub fn Schedule.end(edit self, step: StepId) {
 fn Schedule.wake_one(edit self, blocker: StepId) {
   require blocker < @stages.size and not @parked[blocker].is_empty()
   claim @waits_for == old @waits_for and @parked[blocker].size == old @parked[blocker].size - 1
+  claim @unended_count() == (old self).unended_count()
   claim every step in 0..@stages.size { same_progress(@stages[step], old @stages[step]) }
 
   woken = @parked[blocker].pop() else panic("a step is parked there")
@@ -155,6 +160,8 @@ fn Schedule.wake_one(edit self, blocker: StepId) {
 fn is_earlier(a: StepId, b: StepId) -> Bool { a < b }
 
 pub spec fn Schedule.is_waiting(self, step: Int) -> Bool { @stages[step] is :queued | :parked(_) }
+
+pub spec fn Schedule.unended_count(self) -> Int { @stages.count(stage => stage is not :ended) }
 
 // Whether two stages are the same, apart from where a waiting step is kept.
 pub spec fn same_progress(a: Stage, b: Stage) -> Bool {

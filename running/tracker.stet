@@ -90,6 +90,7 @@ pub fn Tracker.new(take layout: Layout) -> Tracker {
 
 // Hands out the earliest step that's ready, and skips the ones on the way that have nothing to do.
 pub fn Tracker.next(edit self) -> Turn {
+  claim terminates
   claim @is_canceled == old @is_canceled
   claim if result is :perform(step) {
     step < @statuses.size and old @statuses[step] is :pending and @statuses[step] is :running
@@ -120,6 +121,8 @@ pub fn Tracker.next(edit self) -> Turn {
   }
 
   loop {
+    decreases @schedule.unended_count()
+
     if @advance() is some(turn) { return turn }
   }
 }
