@@ -1,4 +1,8 @@
 // Plans and tracks the setup and teardown of test fixtures.
+//
+// Declare Fixtures and Tests, make a Plan of them, and start a Run. Then perform each step that
+// `Run.next` hands out and report how it went, until the run has finished. README.md has an
+// example.
 
 pub module
 
