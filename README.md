@@ -61,7 +61,7 @@ fn main() -> u8 {
 tear down session[db=postgres]
 tear down db[db=postgres]
 login[db=postgres]: passed
-login[db=sqlite]: skipped(db[db=sqlite])
+login[db=sqlite]: skipped, as db[db=sqlite] failed
 ```
 demo/main.stet is a longer example, with a seeded database.
 

@@ -12,7 +12,7 @@ test "only the test that needs the failed seed is skipped, and both databases ar
     "login[db=postgres]: passed",
     "search[db=postgres]: passed",
     "login[db=sqlite]: passed",
-    "search[db=sqlite]: skipped(seed[db=sqlite])",
+    "search[db=sqlite]: skipped, as seed[db=sqlite] failed",
     "couldn't set up seed[db=sqlite]: disk_full",
   ]
 }

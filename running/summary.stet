@@ -25,6 +25,18 @@ pub type Outcome<Param: Copy + Owned, Error: Copy + Owned> =
   | canceled
   | unfinished  // The case is running, or is still to come.
 
+pub Outcome<Param: Copy + Owned + Shown, Error: Copy + Owned + Shown> is Shown {
+  fn text(self) -> Text {
+    match self {
+      :passed => "passed"
+      :failed(error) => "failed: {error}"
+      :skipped(fixture) => "skipped, as {fixture} failed"
+      :canceled => "canceled"
+      :unfinished => "unfinished"
+    }
+  }
+}
+
 // A setup or a teardown that failed.
 pub data FixtureFailure<Param: Copy + Owned, Error: Copy + Owned> {
   action: Action<Param>,

@@ -144,7 +144,7 @@ test "the summary names the setup that a test was skipped for" {
   var run = sample_run()
   _ = perform_rest(edit run, failing: first_variant[0])
   expect summary_lines(run) == [
-    "export[db=15] skipped(db[db=15])",
+    "export[db=15] skipped, as db[db=15] failed",
     "parse passed",
     "export[db=16] passed",
     "set up db[db=15]: no luck",
@@ -170,4 +170,6 @@ test "the summary tells failed, unfinished and canceled tests apart" {
   _ = perform_rest(edit run)
   expect run.summary().results.map(entry => entry.outcome)
     == [:failed("wrong"), :canceled, :canceled]
+  expect summary_lines(run)
+    == ["export[db=15] failed: wrong", "parse canceled", "export[db=16] canceled"]
 }
