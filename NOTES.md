@@ -9,7 +9,7 @@
 2. Nothing is torn down until every test and fixture that uses it has finished.
 3. A step is only handed out once its fixtures are up, and it gets their values, in the variants that were chosen for it.
 4. Each test runs once for every combination of its variants, unless a setup that it depends on failed or the run was canceled.
-5. A caller who reports every step is never left waiting, and the run ends.
+5. A caller who reports every step is never stuck, and the run ends.
 6. Cycles, missing fixtures and shared fixtures that depend on per-test ones are refused before anything starts.
 7. The same declarations always give the same plan.
 
@@ -18,7 +18,7 @@
 - Two fixtures, or two tests, can't have the same name. A test and a fixture can. Names are compared exactly.
 - A need that's listed twice counts once.
 - A fixture with an empty list of variants takes no parameter, and its tests run once. Variants are told apart by position, so two equal ones give two cases.
-- A fixture is set up just before the first test that uses it and torn down just after the last. Fixtures that end together are torn down in the reverse of the order that they were set up in.
+- In a plan, a fixture is set up just before the first test that uses it and torn down just after the last. Fixtures that end together are torn down in the reverse of the order that they were set up in. A caller who takes several steps at once may get a later step sooner, if it's ready.
 - When a shared fixture changes variant, the shared fixtures that depend on it are torn down first, and set up again if they're still needed.
 - A teardown that fails isn't tried again. It counts as done, so the fixtures under it are still torn down, and the fixture's next variant is still set up.
 - A setup that fails gets no teardown, so it has to undo its own partial work. If the plan sets that fixture up again for other tests, it's tried again then.
