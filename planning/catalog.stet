@@ -1,6 +1,6 @@
 // What the user declares, and the checks that turn it into a catalog with no names left to resolve.
 
-import graph { Graph }
+import ./dependencies { Dependencies }
 
 // A per-test fixture is set up afresh for each test. A shared one is reused while it can be.
 pub type Scope = per_test | shared
@@ -85,26 +85,25 @@ pub fn Catalog.new<Param: Copy + Owned>(fixtures: [Fixture<Param>], tests: [Test
 // Returns the fixtures' positions, each after those of the fixtures that it needs.
 fn setup_order<Param: Copy + Owned>(fixtures: [Fixture<Param>]) -> List<Size> {
   positions = positions_by_name(fixtures)
-  var needs = Graph.new()
+  var needs = List<List<Size>>()
   for fixture in fixtures {
-    for position in resolve(fixture.name, fixture.needs, positions) {
-      needed = fixtures[position]
-      if fixture.scope is :shared and needed.scope is :per_test {
-        fail Refusal.shared_needs_per_test(Need { user: fixture.name, fixture: needed.name })
-      }
-
-      needs.add(position)
+    needed = resolve(fixture.name, fixture.needs, positions)
+    if fixture.scope is :shared
+        and needed.first_where(position => fixtures[position].scope is :per_test)
+          is some(position) {
+      need = Need { user: fixture.name, fixture: fixtures[position].name }
+      fail Refusal.shared_needs_per_test(need)
     }
 
-    needs.end_node()
+    needs.push(needed)
   }
 
-  order = needs.reverse_toposort() catch cycle {
+  order = Dependencies.new(needs).order() catch cycle {
     fail Refusal.cycle(cycle.nodes.map(position => fixtures[position].name))
   }
 
   // The sort is stable and no shared fixture needs a per-test one, so dependencies stay first.
-  order.map(position => Size(position)).sorted_by(position => fixtures[position].scope is :per_test)
+  order.sorted_by(position => fixtures[position].scope is :per_test)
 }
 
 fn positions_by_name<Param: Copy + Owned>(fixtures: [Fixture<Param>]) -> Map<Text, Size> {
@@ -128,24 +127,15 @@ fn resolve(user: Str, needs: [Text], positions: Map<Text, Size>) -> List<Size> {
 }
 
 fn test_entries(tests: [Test], fixtures: [FixtureEntry], ids: Map<Text, Size>) -> List<TestEntry> {
-  dependencies = Graph.of(fixtures, (edges, fixture) => edges.add_all(fixture.needs))
+  dependencies = Dependencies.new(fixtures.map(fixture => fixture.needs))
   var entries = List<TestEntry>(), names = Set<Text>()
   var is_marked = List.filled(fixtures.size, false)
   for declared in tests {
     if not names.add(declared.name) { fail Refusal.duplicate_test(declared.name) }
     needs = resolve(declared.name, declared.needs, ids)
-    uses = reachable(dependencies, needs, edit is_marked).sorted()
+    uses = dependencies.reachable(needs, edit is_marked).sorted()
     entries.push(TestEntry { name: declared.name, needs, uses })
   }
 
   entries
-}
-
-// Returns the starts and all that they lead to. `is_marked` is scratch space that's all false
-// before and after, so that each search only costs as much as it finds.
-pub fn reachable(edges: Graph, starts: [FixtureId], edit is_marked: [Bool]) -> List<FixtureId> {
-  // allow(slow-guard): it only looks at the starts.
-  found = edges.mark_reached(edit is_marked, starts, (_, _) => true)
-  for id in found { is_marked[id] = false }
-  found.map(id => FixtureId(id))
 }

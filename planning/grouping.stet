@@ -1,9 +1,9 @@
 // Orders the cases so that costly shared fixtures seldom change variant. It's a heuristic, and may
 // miss the cheapest order.
 
-import graph { Graph }
 import ./cases { Case, Pick }
-import ./catalog { Catalog, FixtureId, reachable }
+import ./catalog { Catalog, FixtureId }
+import ./dependencies { Dependencies }
 
 // Cases that are all waiting for one shared fixture to switch to another variant.
 type Batch { switch: Pick, cases: List<Case> }
@@ -73,17 +73,18 @@ fn switch_costs(catalog: Catalog) -> List<i128> {
     for id in entry.uses { is_kept[id] = catalog.fixtures[id].scope is :shared }
   }
 
-  dependents = Graph
-    .filled_by(catalog.fixtures.size, (edges, id) => {
-      if is_kept[id] { edges.add_all(catalog.fixtures[id].needs) }
-    })
-    .reversed()
+  var users = List.filled(catalog.fixtures.size, List<FixtureId>())
+  for id, fixture in catalog.fixtures {
+    if not is_kept[id] { continue }
+    for needed in fixture.needs { users[needed].push(id) }
+  }
 
+  dependents = Dependencies.new(users)
   var costs = List.filled(catalog.fixtures.size, i128(0))
   var is_marked = List.filled(catalog.fixtures.size, false)
   for id, fixture in catalog.fixtures {
     if not is_kept[id] or fixture.variant_count < 2 { continue }
-    for replaced in reachable(dependents, [id], edit is_marked) {
+    for replaced in dependents.reachable([id], edit is_marked) {
       costs[id] += catalog.fixtures[replaced].cost
     }
   }
