@@ -1,6 +1,9 @@
 // What the user declares, and the checks that turn it into a catalog with no names left to resolve.
 
-import ./dependencies { Dependencies }
+part proofs/catalog
+
+import ./dependencies { Dependencies, are_in_range, is_order }
+import ./faults { fixture_needs, is_cycle, is_declared, is_fault }
 
 // A per-test fixture is set up afresh for each test. A shared one is reused while it can be.
 pub type Scope = per_test | shared
@@ -65,28 +68,66 @@ pub type Catalog { pub readonly fixtures: List<FixtureEntry>, pub readonly tests
 
 // Checks every declaration, including the fixtures that no test needs.
 pub fn Catalog.new<Param: Copy + Owned>(fixtures: [Fixture<Param>], tests: [Test]) -> Catalog {
-  ordered = setup_order(fixtures).map(position => fixtures[position])
-  ids = positions_by_name(ordered)
-
-  var entries = List<FixtureEntry>()
-  for fixture in ordered {
-    entries.push(FixtureEntry {
-      name: fixture.name,
-      needs: resolve(fixture.name, fixture.needs, ids),
-      variant_count: fixture.variants.size,
-      cost: fixture.cost,
-      scope: fixture.scope,
-    })
+  claim if fails refusal { is_fault(refusal, fixtures, tests) }
+  claim if succeeds {
+    every refusal: Refusal { not is_fault(refusal, fixtures, tests) }
   }
 
-  Catalog { tests: test_entries(tests, entries, ids), fixtures: entries }
+  positions = positions_by_name(fixtures)
+  needs = checked_needs(fixtures, positions)
+  order = setup_order(fixtures, needs)
+  ids = inverse(order)
+  prove every names: List<Text> { not is_cycle(names, fixtures) } by {
+    order_rules_out_cycle(names, fixtures, positions, needs, order, ids)
+  }
+
+  entries = order.map(position => FixtureEntry {
+    name: fixtures[position].name,
+    needs: needs[position].map(needed => ids[needed]),
+    variant_count: fixtures[position].variants.size,
+    cost: fixtures[position].cost,
+    scope: fixtures[position].scope,
+  })
+
+  Catalog { tests: test_entries(tests, entries, positions, ids), fixtures: entries }
 }
 
-// Returns the fixtures' positions, each after those of the fixtures that it needs.
-fn setup_order<Param: Copy + Owned>(fixtures: [Fixture<Param>]) -> List<Size> {
-  positions = positions_by_name(fixtures)
+fn positions_by_name<Param: Copy + Owned>(fixtures: [Fixture<Param>]) -> Map<Text, Size> {
+  claim if fails refusal {
+    refusal is :duplicate_fixture(_) and is_fault(refusal, fixtures, [])
+  }
+
+  claim if succeeds { is_index(result, fixtures) }
+
+  var positions = Map<Text, Size>()
+  for position, fixture in fixtures {
+    invariant is_index(positions, fixtures[..position])
+
+    if positions.has(fixture.name) { fail Refusal.duplicate_fixture(fixture.name) }
+    positions[fixture.name] = position
+  }
+
+  positions
+}
+
+// Returns the positions of the fixtures that each fixture needs.
+fn checked_needs<Param: Copy + Owned>(
+  fixtures: [Fixture<Param>],
+  positions: Map<Text, Size>,
+) -> List<List<Size>> {
+  proved require is_index(positions, fixtures)
+  claim if fails refusal {
+    refusal is :missing_fixture(_) | :shared_needs_per_test(_) and is_fault(refusal, fixtures, [])
+  }
+
+  claim if succeeds {
+    result.size == fixtures.size and are_needs_of(result, fixtures)
+  }
+
   var needs = List<List<Size>>()
-  for fixture in fixtures {
+  for done, fixture in fixtures {
+    invariant needs.size == done and are_needs_of(needs, fixtures)
+
     needed = resolve(fixture.name, fixture.needs, positions)
     if fixture.scope is :shared
         and needed.first_where(position => fixtures[position].scope is :per_test)
@@ -98,26 +139,27 @@ fn setup_order<Param: Copy + Owned>(fixtures: [Fixture<Param>]) -> List<Size> {
     needs.push(needed)
   }
 
-  order = Dependencies.new(needs).order() catch cycle {
-    fail Refusal.cycle(cycle.nodes.map(position => fixtures[position].name))
-  }
-
-  // The sort is stable and no shared fixture needs a per-test one, so dependencies stay first.
-  order.sorted_by(position => fixtures[position].scope is :per_test)
-}
-
-fn positions_by_name<Param: Copy + Owned>(fixtures: [Fixture<Param>]) -> Map<Text, Size> {
-  var positions = Map<Text, Size>()
-  for position, fixture in fixtures {
-    if positions.has(fixture.name) { fail Refusal.duplicate_fixture(fixture.name) }
-    positions[fixture.name] = position
-  }
-
-  positions
+  needs
 }
 
 // A name that's listed twice counts once.
 fn resolve(user: Str, needs: [Text], positions: Map<Text, Size>) -> List<Size> {
+  claim if fails refusal {
+    refusal is :missing_fixture(need)
+      and need.user == user
+      and needs.has(need.fixture)
+      and not positions.has(need.fixture)
+  }
+
+  claim if succeeds {
+    (every name in needs {
+      positions.get(name) is some(position) and result.has(position)
+    })
+      and every position in result {
+        any name in needs { positions.get(name) == position }
+      }
+  }
+
   var found = Set<Size>()
   for name in needs {
     found.add(positions.get(name) else fail Refusal.missing_fixture(Need { user, fixture: name }))
@@ -126,13 +168,70 @@ fn resolve(user: Str, needs: [Text], positions: Map<Text, Size>) -> List<Size> {
   found.keys()
 }
 
-fn test_entries(tests: [Test], fixtures: [FixtureEntry], ids: Map<Text, Size>) -> List<TestEntry> {
+// Returns the fixtures' positions, each after those of the fixtures that it needs.
+fn setup_order<Param: Copy + Owned>(fixtures: [Fixture<Param>], needs: [List<Size>]) -> List<Size> {
+  proved require needs.size == fixtures.size and are_needs_of(needs, fixtures)
+  claim if fails refusal { refusal is :cycle(names) and is_cycle(names, fixtures) }
+  claim if succeeds { is_order(result, needs) }
+
+  order = Dependencies.new(copy needs).order() catch cycle {
+    fail Refusal.cycle(cycle.nodes.map(position => fixtures[position].name))
+  }
+
+  // The sort is stable and no shared fixture needs a per-test one, so dependencies stay first.
+  order.sorted_by(position => fixtures[position].scope is :per_test)
+}
+
+// Returns where each number comes in the order.
+fn inverse(order: [Size]) -> List<Size> {
+  proved require every number in 0..order.size { order.has(number) }
+  claim result.size == order.size
+  claim every number in 0..order.size {
+    result[number] < order.size and order[result[number]] == number
+  }
+
+  var places = List.filled(order.size, Size(0))
+  for place, number in order { places[number] = place }
+  places
+}
+
+fn test_entries(
+  tests: [Test],
+  fixtures: [FixtureEntry],
+  positions: Map<Text, Size>,
+  ids: [FixtureId],
+) -> List<TestEntry> {
+  claim if fails refusal {
+    match refusal {
+      :duplicate_test(_) => is_fault<Int>(refusal, [], tests)
+      :missing_fixture(need) => not positions.has(need.fixture)
+        and any user in tests { user.name == need.user and user.needs.has(need.fixture) }
+      else => false
+    }
+  }
+
+  claim if succeeds {
+    tests.all_distinct(user => user.name) and every user in tests {
+      every name in user.needs { positions.has(name) }
+    }
+  }
+
   dependencies = Dependencies.new(fixtures.map(fixture => fixture.needs))
   var entries = List<TestEntry>(), names = Set<Text>()
   var is_marked = List.filled(fixtures.size, false)
-  for declared in tests {
+  for done, declared in tests {
+    invariant every name in names {
+      any at in 0..done { tests[at].name == name }
+    }
+
+    invariant every at in 0..done { names.has(tests[at].name) }
+    invariant tests[..done].all_distinct(user => user.name)
+    invariant every at in 0..done {
+      every name in tests[at].needs { positions.has(name) }
+    }
+
     if not names.add(declared.name) { fail Refusal.duplicate_test(declared.name) }
-    needs = resolve(declared.name, declared.needs, ids)
+    needs = resolve(declared.name, declared.needs, positions).map(position => ids[position])
     uses = dependencies.reachable(needs, edit is_marked).sorted()
     entries.push(TestEntry { name: declared.name, needs, uses })
   }

@@ -59,7 +59,13 @@ pub fn Dependencies.order(self) -> List<Size> fails Cycle {
     fail Cycle { nodes }
   }
 
-  order.map(node => Size(node))
+  nodes = order.map(node => Size(node))
+  proof pigeonhole(range_list(0, nodes.size), node => node, nodes)
+  prove every at in 0..nodes.size {
+    every needed in @needs[nodes[at]] { nodes[..at].has(needed) }
+  }
+
+  nodes
 }
 
 fn Dependencies.has_ring(self, nodes: [Size]) -> Bool {
@@ -89,11 +95,14 @@ pub spec fn are_in_range(needs: [List<Size>]) -> Bool {
   }
 }
 
+// Whether `order` has each node once, and none needs itself or a later one.
 pub spec fn is_order(order: [Size], needs: [List<Size>]) -> Bool {
   order.size == needs.size
+    and (every node in order { node < needs.size })
     and (every node in 0..needs.size { order.has(node) })
+    and order.all_distinct(node => node)
     and every at in 0..order.size {
-      order[at] < needs.size and every needed in needs[order[at]] { order[..at].has(needed) }
+      every later in at..order.size { not needs[order[at]].has(order[later]) }
     }
 }
 

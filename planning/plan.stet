@@ -2,6 +2,7 @@
 
 import ./cases { expand }
 import ./catalog { Catalog, Fixture, Refusal, Test }
+import ./faults { is_fault }
 import ./grouping { group }
 import ./instance { Action, Choice, Instance }
 import ./layout { Layout, StepId }
@@ -19,6 +20,15 @@ pub fn Plan.new(
   tests: [Test],
   max_cases: Size = Size.max_items(),
 ) -> Plan<Param> fails Refusal {
+  // Declarations with a fault are always refused, and no refusal names a fault that isn't there.
+  claim if succeeds {
+    every refusal: Refusal { not is_fault(refusal, fixtures, tests) }
+  }
+
+  claim if fails refusal {
+    refusal is :too_many_cases(_) or is_fault(refusal, fixtures, tests)
+  }
+
   catalog = Catalog.new(fixtures, tests)
   cases = group(catalog, expand(catalog, max_cases))
   variants = Map.of(fixtures, fixture => (fixture.name, fixture.variants))

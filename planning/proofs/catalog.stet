@@ -1,0 +1,55 @@
+// The terms and lemmas that only the proofs in catalog.stet need.
+
+part of catalog
+
+// Whether `positions` finds each fixture by its name, and has no other names.
+spec fn is_index<Param: Copy + Owned>(
+  positions: Map<Text, Size>,
+  fixtures: [Fixture<Param>],
+) -> Bool {
+  (every at, fixture in fixtures { positions.get(fixture.name) == at })
+    and every name, at in positions { at < fixtures.size and fixtures[at].name == name }
+}
+
+// Whether each row has the positions of just the fixtures that were listed, in a scope that fits.
+spec fn are_needs_of<Param: Copy + Owned>(rows: [List<Size>], fixtures: [Fixture<Param>]) -> Bool {
+  rows.size <= fixtures.size and every user in 0..rows.size {
+    (every name in fixtures[user].needs {
+      any at in rows[user] { at < fixtures.size and fixtures[at].name == name }
+    })
+      and every at in rows[user] {
+        at < fixtures.size
+          and fixtures[user].needs.has(fixtures[at].name)
+          and (fixtures[user].scope is :per_test or fixtures[at].scope is :shared)
+      }
+  }
+}
+
+// Each fixture of a cycle would come before the one that needs it, and so before itself.
+proof fn order_rules_out_cycle<Param: Copy + Owned>(
+  names: [Text],
+  fixtures: [Fixture<Param>],
+  positions: Map<Text, Size>,
+  needs: [List<Size>],
+  order: [Size],
+  ids: [Size],
+) {
+  require is_index(positions, fixtures), needs.size == fixtures.size, are_needs_of(needs, fixtures)
+  require is_order(order, needs), ids.size == order.size
+  require every at in 0..order.size { ids[at] < order.size and order[ids[at]] == at }
+  claim not is_cycle(names, fixtures)
+
+  ranks = names.map(name => if positions.get(name) is some(at) { Int(ids[at]) } else { 0 })
+  if is_cycle(names, fixtures) {
+    prove every at in 1..names.size { ranks[at] < ranks[at - 1] }
+    prove ranks[0] < ranks[names.size - 1]
+    falls(ranks, names.size - 1)
+  }
+}
+
+proof fn falls(ranks: [Int], last: Int) {
+  require 0 <= last < ranks.size, every at in 1..ranks.size { ranks[at] < ranks[at - 1] }
+  claim ranks[last] <= ranks[0]
+
+  if last > 0 { falls(ranks, last - 1) }
+}
