@@ -53,6 +53,7 @@ Refusal is Shown {
 pub type FixtureId = Size
 
 pub data FixtureEntry {
+  position: Size,  // Where it was declared.
   name: Text,
   needs: List<FixtureId>,
   variant_count: Size,
@@ -65,6 +66,11 @@ pub data TestEntry { name: Text, needs: List<FixtureId>, uses: List<FixtureId> }
 
 // The fixtures are in an order that they can be set up in, with the shared ones first.
 pub type Catalog { pub readonly fixtures: List<FixtureEntry>, pub readonly tests: List<TestEntry> }
+  claim @fixtures.all_distinct(entry => entry.name)
+  claim every id, entry in @fixtures {
+    every needed in entry.needs { needed < id }
+  }
+  claim every entry in @tests { has_right_uses(entry, @fixtures) }
 
 // Checks every declaration, including the fixtures that no test needs.
 pub fn Catalog.new<Param: Copy + Owned>(fixtures: [Fixture<Param>], tests: [Test]) -> Catalog {
@@ -72,6 +78,8 @@ pub fn Catalog.new<Param: Copy + Owned>(fixtures: [Fixture<Param>], tests: [Test
   claim if succeeds {
     every refusal: Refusal { not is_fault(refusal, fixtures, tests) }
   }
+
+  claim if succeeds { result.describes(fixtures, tests) }
 
   positions = positions_by_name(fixtures)
   needs = checked_needs(fixtures, positions)
@@ -82,6 +90,7 @@ pub fn Catalog.new<Param: Copy + Owned>(fixtures: [Fixture<Param>], tests: [Test
   }
 
   entries = order.map(position => FixtureEntry {
+    position,
     name: fixtures[position].name,
     needs: needs[position].map(needed => ids[needed]),
     variant_count: fixtures[position].variants.size,
@@ -201,6 +210,10 @@ fn test_entries(
   positions: Map<Text, Size>,
   ids: [FixtureId],
 ) -> List<TestEntry> {
+  proved require every name, at in positions {
+    at < ids.size and ids[at] < fixtures.size and fixtures[ids[at]].name == name
+  }
+
   claim if fails refusal {
     match refusal {
       :duplicate_test(_) => is_fault<Int>(refusal, [], tests)
@@ -216,6 +229,12 @@ fn test_entries(
     }
   }
 
+  claim if succeeds {
+    result.size == tests.size and every at in 0..tests.size {
+      has_right_uses(result[at], fixtures) and is_entry_of(result[at], tests[at], fixtures)
+    }
+  }
+
   dependencies = Dependencies.new(fixtures.map(fixture => fixture.needs))
   var entries = List<TestEntry>(), names = Set<Text>()
   var is_marked = List.filled(fixtures.size, false)
@@ -225,6 +244,10 @@ fn test_entries(
     }
 
     invariant every at in 0..done { names.has(tests[at].name) }
+    invariant entries.size == done and every at in 0..done {
+      has_right_uses(entries[at], fixtures) and is_entry_of(entries[at], tests[at], fixtures)
+    }
+
     invariant tests[..done].all_distinct(user => user.name)
     invariant every at in 0..done {
       every name in tests[at].needs { positions.has(name) }
@@ -237,4 +260,50 @@ fn test_entries(
   }
 
   entries
+}
+
+// Whether the catalog has these declarations and no others, each with just the needs it listed.
+pub spec fn Catalog.describes<Param: Copy + Owned>(
+  self,
+  fixtures: [Fixture<Param>],
+  tests: [Test],
+) -> Bool {
+  @fixtures.size == fixtures.size
+    and @tests.size == tests.size
+    and (every at in 0..tests.size { is_entry_of(@tests[at], tests[at], @fixtures) })
+    and every entry in @fixtures {
+      fixtures.get(entry.position) is some(declared)
+        and entry.name == declared.name
+        and entry.scope == declared.scope
+        and entry.cost == declared.cost
+        and entry.variant_count == declared.variants.size
+        and are_named(entry.needs, declared.needs, @fixtures)
+    }
+}
+
+pub spec fn is_entry_of(entry: TestEntry, declared: Test, fixtures: [FixtureEntry]) -> Bool {
+  entry.name == declared.name and are_named(entry.needs, declared.needs, fixtures)
+}
+
+// Whether the ids are those of the named fixtures, with none missing and none extra.
+pub spec fn are_named(ids: [FixtureId], names: [Text], fixtures: [FixtureEntry]) -> Bool {
+  (every id in ids { id < fixtures.size and names.has(fixtures[id].name) })
+    and every name in names {
+      any id in ids { fixtures[id].name == name }
+    }
+}
+
+// Whether a test uses, in order, what it needs and what that needs, and nothing else.
+pub spec fn has_right_uses(entry: TestEntry, fixtures: [FixtureEntry]) -> Bool {
+  (every at in 0..entry.uses.size {
+    every before in 0..at { entry.uses[before] < entry.uses[at] }
+  })
+    and (every id in entry.needs { entry.uses.has(id) })
+    and (every id in entry.uses { id < fixtures.size })
+    and (every id in entry.uses {
+      every needed in fixtures[id].needs { entry.uses.has(needed) }
+    })
+    and every id in entry.uses {
+      entry.needs.has(id) or any user in entry.uses { fixtures[user].needs.has(id) }
+    }
 }

@@ -31,9 +31,8 @@ pub fn Plan.new(
 
   catalog = Catalog.new(fixtures, tests)
   cases = group(catalog, expand(catalog, max_cases))
-  variants = Map.of(fixtures, fixture => (fixture.name, fixture.variants))
   choices = catalog.fixtures.map(entry => {
-    variants[entry.name].map(param => Choice { fixture: entry.name, param })
+    fixtures[entry.position].variants.map(param => Choice { fixture: entry.name, param })
   })
 
   Plan { choices, steps: lay_out(catalog, cases) }
