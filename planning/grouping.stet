@@ -21,6 +21,10 @@ type Grouping {
 // switch first. So the costliest fixture goes through its variants just once, and cheaper ones keep
 // their variants when it switches. Ties stay in the order given.
 pub fn group(catalog: Catalog, take cases: List<Case>) -> List<Case> {
+  // No case is lost, repeated or made up.
+  claim every case: Case { result.count_of(case) == cases.count_of(case) }
+
+  spec given = cases
   var grouping = Grouping {
     catalog,
     switch_costs: switch_costs(catalog),
@@ -29,6 +33,8 @@ pub fn group(catalog: Catalog, take cases: List<Case>) -> List<Case> {
 
   grouping.place(cases)
   while grouping.batches.pop() is some(batch) {
+    invariant every case: Case { grouping.count_of(case) == given.count_of(case) }
+
     grouping.current[batch.switch.fixture] = batch.switch.variant
     grouping.place(take batch.cases)
   }
@@ -38,8 +44,17 @@ pub fn group(catalog: Catalog, take cases: List<Case>) -> List<Case> {
 
 // Adds each case to the order if it needs no switch, and otherwise to a new batch.
 fn Grouping.place(edit self, take cases: List<Case>) {
+  claim every case: Case {
+    @count_of(case) == (old self).count_of(case) + cases.count_of(case)
+  }
+
   var waiting = Map<Pick, List<Case>>()
-  for case in take cases {
+  for done, case in take cases {
+    invariant every other: Case {
+      @ordered.count_of(other) + waiting.values().sum(held => held.count_of(other))
+        == (old @ordered).count_of(other) + (old cases)[..done].count_of(other)
+    }
+
     if @costliest_switch(case) is some(switch) {
       waiting.get_or_insert(switch, []).push(case)
     } else {
@@ -47,11 +62,23 @@ fn Grouping.place(edit self, take cases: List<Case>) {
     }
   }
 
+  spec all_waiting = waiting.values()
   var batches = List<Batch>()
   for switch, held in take waiting { batches.push(Batch { switch, cases: held }) }
+  prove batches.map(batch => batch.cases) == all_waiting
+  prove every case: Case {
+    count_in(batches, case) == all_waiting.sum(held => held.count_of(case))
+  }
+
+  spec unsorted = batches
   batches.sort_by(batch => (@rank(batch.switch.fixture), batch.switch.variant))
   batches.reverse()
+  prove is_permutation(batches, unsorted)
+  prove every case: Case { count_in(batches, case) == count_in(unsorted, case) }
   @batches.append(batches)
+  prove every case: Case {
+    count_in(@batches, case) == count_in(old @batches, case) + count_in(unsorted, case)
+  }
 }
 
 fn Grouping.costliest_switch(self, case: Case) -> Pick? {
@@ -90,4 +117,13 @@ fn switch_costs(catalog: Catalog) -> List<i128> {
   }
 
   costs
+}
+
+// How many times a case is in the order or in a batch.
+spec fn Grouping.count_of(self, case: Case) -> Int {
+  @ordered.count_of(case) + count_in(@batches, case)
+}
+
+spec fn count_in(batches: [Batch], case: Case) -> Int {
+  batches.sum(batch => batch.cases.count_of(case))
 }
