@@ -117,3 +117,22 @@ pub spec fn are_in_range(picks: [Pick], catalog: Catalog) -> Bool {
       and pick.variant < catalog.fixtures[pick.fixture].variant_count
   }
 }
+
+// Whether no fixture is given two different variants.
+pub spec fn is_consistent(picks: [Pick]) -> Bool {
+  every a in picks {
+    every b in picks { a.fixture != b.fixture or a == b }
+  }
+}
+
+pub spec fn is_subset(picks: [Pick], others: [Pick]) -> Bool {
+  every pick in picks { others.has(pick) }
+}
+
+pub proof fn case_picks_once(case: Case, catalog: Catalog) {
+  require is_case(case, catalog)
+  claim is_consistent(case.picks)
+  claim every id in catalog.tests[case.test_index].uses {
+    has_variants(id, catalog) == case.picks.any(pick => pick.fixture == id)
+  }
+}

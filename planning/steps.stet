@@ -1,6 +1,6 @@
 // Turns cases in a given order into setup, test and teardown steps.
 
-import ./cases { Case, Pick }
+import ./cases { Case, Pick, is_case }
 import ./catalog { Catalog, FixtureId }
 import ./layout { Layout, StepId }
 import ./lifetimes { Lifetime, LifetimeId, Usage, share_fixtures }
@@ -14,6 +14,8 @@ pub data Steps { layout: Layout = Layout.new(), subjects: List<Subject> = [], co
 // Each fixture is set up just before the first case that uses it, and torn down just after the
 // last.
 pub fn lay_out(catalog: Catalog, cases: [Case]) -> Steps {
+  proved require every case in cases { is_case(case, catalog) }
+
   sharing = share_fixtures(catalog, cases)
   var builder = Builder { catalog, lifetimes: sharing.lifetimes }
   for position, case in cases {
