@@ -1,12 +1,15 @@
 // Turns cases in a given order into setup, test and teardown steps.
 
-import ./cases { Case, Pick, is_case }
+import ./cases { Case, Pick, are_in_range, is_case, is_combination, is_consistent, is_subset }
 import ./catalog { Catalog, FixtureId }
 import ./layout { Layout, StepId }
-import ./lifetimes { Lifetime, LifetimeId, Usage, share_fixtures }
+import ./lifetimes { Lifetime, LifetimeId, Usage, are_right, is_usage_of, share_fixtures }
 
 // The test or the fixture that a step is about, and the setups whose values it's given.
-pub data Subject { name: Text, picks: List<Pick>, inputs: List<StepId> }
+pub data Subject { source: Source, name: Text, picks: List<Pick>, inputs: List<StepId> }
+
+// Where a subject is in the catalog.
+pub type Source = fixture(FixtureId) | test(Size)
 
 // There's a subject for each step. The cost is that of all the setups.
 pub data Steps { layout: Layout = Layout.new(), subjects: List<Subject> = [], cost: i128 = 0 }
@@ -15,14 +18,26 @@ pub data Steps { layout: Layout = Layout.new(), subjects: List<Subject> = [], co
 // last.
 pub fn lay_out(catalog: Catalog, cases: [Case]) -> Steps {
   proved require every case in cases { is_case(case, catalog) }
+  claim result.follow(catalog)
+  claim every case: Case { result.count_of(case) == cases.count_of(case) }
 
   sharing = share_fixtures(catalog, cases)
   var builder = Builder { catalog, lifetimes: sharing.lifetimes }
   for position, case in cases {
+    invariant identical(builder.catalog, catalog) and builder.lifetimes == sharing.lifetimes
+    invariant every other: Case {
+      builder.steps.count_of(other) == cases[..position].count_of(other)
+    }
+
     usage = sharing.usages[position]
     builder.add_setups(usage)
     builder.add_case(case, usage)
     for id in reverse usage.uses.sorted() {
+      invariant identical(builder.catalog, catalog) and builder.lifetimes == sharing.lifetimes
+      invariant every other: Case {
+        builder.steps.count_of(other) == cases[..=position].count_of(other)
+      }
+
       if sharing.lifetimes[id].last_case == position { builder.add_teardown(id) }
     }
   }
@@ -37,11 +52,26 @@ type Builder {
   setups: List<StepId> = [],  // The setup of each lifetime that has begun.
   last_teardowns: Map<FixtureId, StepId> = Map(),
 }
+  claim are_right(@lifetimes, @catalog) and @steps.follow(@catalog)
+  claim @setups.size <= @lifetimes.size and every id, setup in @setups {
+    @steps.is_setup_of(setup, @lifetimes[id].fixture)
+      and @steps.subjects[setup].picks == @lifetimes[id].picks
+  }
+
+  claim every method {
+    identical(@catalog, old @catalog) and @lifetimes == old @lifetimes
+  }
+  claim every method except [add_case] {
+    every case: Case { @steps.count_of(case) == (old @steps).count_of(case) }
+  }
 
 // Begins those of a case's lifetimes that are new.
 fn Builder.add_setups(edit self, usage: Usage) {
   var shared_setups = List<StepId>()
   for id in usage.uses {
+    invariant identical(@catalog, old @catalog) and @lifetimes == old @lifetimes
+    invariant every case: Case { @steps.count_of(case) == (old @steps).count_of(case) }
+
     fixture = @lifetimes[id].fixture
     is_new = id >= @setups.size
     match @catalog.fixtures[fixture].scope {
@@ -69,16 +99,28 @@ fn Builder.add_setup(edit self, id: LifetimeId, after: [StepId]) {
 
   // allow(slow-guard): the layout's proofs rest on this check of the step's fixtures.
   @setups.push(@steps.layout.add_setup(inputs, after))
-  @steps.subjects.push(Subject { name: entry.name, picks: lifetime.picks, inputs })
+  @steps.subjects.push(Subject {
+    source: :fixture(lifetime.fixture),
+    name: entry.name,
+    picks: lifetime.picks,
+    inputs,
+  })
+
   @steps.cost += entry.cost
 }
 
 fn Builder.add_case(edit self, case: Case, usage: Usage) {
+  proved require is_case(case, @catalog), is_usage_of(usage, case, @lifetimes, @catalog)
+  claim every other: Case {
+    @steps.count_of(other) == (old @steps).count_of(other) + Int(other == case)
+  }
+
   name = @catalog.tests[case.test_index].name
+  inputs = @setups_of(usage.needs)
 
   // allow(slow-guard): the layout's proofs rest on this check of the step's fixtures.
   _ = @steps.layout.add_case(@setups_of(usage.uses))
-  @steps.subjects.push(Subject { name, picks: case.picks, inputs: @setups_of(usage.needs) })
+  @steps.subjects.push(Subject { source: :test(case.test_index), name, picks: case.picks, inputs })
 }
 
 fn Builder.add_teardown(edit self, id: LifetimeId) {
@@ -89,4 +131,71 @@ fn Builder.add_teardown(edit self, id: LifetimeId) {
   @steps.subjects.push(@steps.subjects[setup])
 }
 
-fn Builder.setups_of(self, ids: [LifetimeId]) -> List<StepId> { ids.map(id => @setups[id]) }
+fn Builder.setups_of(self, ids: [LifetimeId]) -> List<StepId> {
+  claim result.size == ids.size
+  claim every at, id in ids { id < @setups.size and result[at] == @setups[id] }
+
+  ids.map(id => @setups[id])
+}
+
+// Whether every step is about an entry of the catalog, and has just the fixtures that it calls for.
+pub spec fn Steps.follow(self, catalog: Catalog) -> Bool {
+  @subjects.size == @layout.kinds.size and every step in 0..@subjects.size {
+    match @subjects[step].source {
+      :fixture(id) => @is_fixture_step(step, id, catalog)
+      :test(index) => @is_test_step(step, index, catalog)
+    }
+  }
+}
+
+// A fixture's step uses the setups of its needs. It has their variants, and one of its own.
+pub spec fn Steps.is_fixture_step(self, step: Int, id: FixtureId, catalog: Catalog) -> Bool {
+  require 0 <= step < @subjects.size and @subjects.size == @layout.kinds.size
+
+  subject = @subjects[step]
+  entry = catalog.fixtures.get(id) else return false
+  @layout.kinds[step] is not :case
+    and (if @layout.kinds[step] is :teardown(setup) { subject == @subjects[setup] })
+    and subject.name == entry.name
+    and @layout.uses[step] == subject.inputs
+    and @are_setups_of(subject.inputs, entry.needs)
+    and are_in_range(subject.picks, catalog)
+    and is_consistent(subject.picks)
+    and (entry.variant_count == 0 or subject.picks.any(pick => pick.fixture == id))
+    and (every input in subject.inputs { is_subset(@subjects[input].picks, subject.picks) })
+    and every pick in subject.picks {
+      pick.fixture == id or any input in subject.inputs { @subjects[input].picks.has(pick) }
+    }
+}
+
+// A test's step uses one setup of each fixture that it depends on, in the case's variants.
+pub spec fn Steps.is_test_step(self, step: Int, index: Size, catalog: Catalog) -> Bool {
+  require 0 <= step < @subjects.size and @subjects.size == @layout.kinds.size
+
+  subject = @subjects[step]
+  entry = catalog.tests.get(index) else return false
+  @layout.kinds[step] is :case
+    and subject.name == entry.name
+    and is_combination(subject.picks, entry, catalog)
+    and @are_setups_of(subject.inputs, entry.needs)
+    and @are_setups_of(@layout.uses[step], entry.uses)
+    and (every input in subject.inputs { @layout.uses[step].has(input) })
+    and every used in @layout.uses[step] { is_subset(@subjects[used].picks, subject.picks) }
+}
+
+// Whether these are setups of these fixtures, one for one.
+pub spec fn Steps.are_setups_of(self, setups: [StepId], fixtures: [FixtureId]) -> Bool {
+  setups.size == fixtures.size
+    and every at in 0..setups.size { @is_setup_of(setups[at], fixtures[at]) }
+}
+
+pub spec fn Steps.is_setup_of(self, step: StepId, fixture: FixtureId) -> Bool {
+  step < @subjects.size and @subjects[step].source == :fixture(fixture)
+}
+
+// How many steps run this case.
+pub spec fn Steps.count_of(self, case: Case) -> Int {
+  @subjects.count(
+    subject => subject.source == :test(case.test_index) and subject.picks == case.picks
+  )
+}
