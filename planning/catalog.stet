@@ -269,6 +269,7 @@ pub spec fn Catalog.describes<Param: Copy + Owned>(
   tests: [Test],
 ) -> Bool {
   @fixtures.size == fixtures.size
+    and fixtures.all_distinct(fixture => fixture.name)
     and @tests.size == tests.size
     and (every at in 0..tests.size { is_entry_of(@tests[at], tests[at], @fixtures) })
     and every entry in @fixtures {

@@ -1,8 +1,10 @@
 // A plan ties the planner's stages together, and puts the user's parameters back into its steps.
 
-import ./cases { expand }
+part proofs/plan
+
+import ./cases { Case, expand, is_case }
 import ./catalog { Catalog, Fixture, Refusal, Test }
-import ./faults { is_fault }
+import ./faults { fixture_needs, is_fault }
 import ./grouping { group }
 import ./instance { Action, Choice, Instance }
 import ./layout { Layout, StepId }
@@ -11,7 +13,14 @@ import ./steps { Steps, lay_out }
 pub type Plan<Param: Copy + Owned> {
   choices: List<List<Choice<Param>>>,  // The variants of each fixture in the catalog.
   steps: Steps,
+  catalog: ProofOnly<Catalog>,
 }
+  claim @steps.follow(@catalog)
+  claim @choices.size == @catalog.fixtures.size
+    and every id, entry in @catalog.fixtures { @choices[id].size == entry.variant_count }
+
+  // There's one step for each combination of each test's variants.
+  claim every case: Case { @steps.count_of(case) == Int(is_case(case, @catalog)) }
 
 // Checks the declarations, expands their variants and orders the cases.
 // Variants multiply, so pass `max_cases` if the declarations aren't your own.
@@ -29,13 +38,24 @@ pub fn Plan.new(
     refusal is :too_many_cases(_) or is_fault(refusal, fixtures, tests)
   }
 
+  claim if succeeds { result.catalog.describes(fixtures, tests) }
+  claim if succeeds { is_plan_of(result, fixtures, tests) }
+
   catalog = Catalog.new(fixtures, tests)
   cases = group(catalog, expand(catalog, max_cases))
   choices = catalog.fixtures.map(entry => {
     fixtures[entry.position].variants.map(param => Choice { fixture: entry.name, param })
   })
 
-  Plan { choices, steps: lay_out(catalog, cases) }
+  plan = Plan { choices, steps: lay_out(catalog, cases), catalog: proof_only(catalog) }
+  prove every step in 0..plan.steps.subjects.size {
+    has_declared_needs(plan, step, fixtures, tests)
+  } by {
+    needs_are_declared(plan, step, fixtures, tests)
+  }
+
+  prove every step in 0..plan.steps.subjects.size { has_declared_variants(plan, step, fixtures) }
+  plan
 }
 
 // Lists the steps in the order that a caller gets them, if it takes one at a time and none fails.
@@ -67,4 +87,83 @@ pub fn instance_at<Param: Copy + Owned>(plan: Plan<Param>, step: StepId) -> Inst
 // The fixtures that a step's declaration names, each with the setup that makes its value.
 pub fn inputs_at<Param: Copy + Owned>(plan: Plan<Param>, step: StepId) -> List<(Str, StepId)> {
   plan.steps.subjects[step].inputs.map(setup => (plan.steps.subjects[setup].name[..], setup))
+}
+
+pub spec fn is_plan_of<Param: Copy + Owned>(
+  plan: Plan<Param>,
+  fixtures: [Fixture<Param>],
+  tests: [Test],
+) -> Bool {
+  every step in 0..plan.steps.subjects.size {
+    has_declared_needs(plan, step, fixtures, tests) and has_declared_variants(plan, step, fixtures)
+  }
+}
+
+// A step is given the fixtures in its declaration's `needs`, with none missing and none extra.
+// Those are also the ones that stay up for it, along with all those under them if it's a test.
+pub spec fn has_declared_needs<Param: Copy + Owned>(
+  plan: Plan<Param>,
+  step: Int,
+  fixtures: [Fixture<Param>],
+  tests: [Test],
+) -> Bool {
+  require 0 <= step < plan.steps.subjects.size
+
+  subject = plan.steps.subjects[step]
+  given = names_of(plan, subject.inputs)
+  used = names_of(plan, plan.steps.layout.uses[step])
+  if plan.steps.layout.kinds[step] is :case {
+    any declared in tests {
+      declared.name == subject.name
+        and are_same_names(given, declared.needs)
+        and are_all_under(used, declared.needs, fixtures)
+    }
+  } else {
+    used == given and any declared in fixtures {
+      declared.name == subject.name and are_same_names(given, declared.needs)
+    }
+  }
+}
+
+// Each of a step's picks stands for that variant of the declared fixture.
+spec fn has_declared_variants<Param: Copy + Owned>(
+  plan: Plan<Param>,
+  step: Int,
+  fixtures: [Fixture<Param>],
+) -> Bool {
+  require 0 <= step < plan.steps.subjects.size
+
+  every pick in plan.steps.subjects[step].picks {
+    plan.catalog.fixtures.get(pick.fixture) is some(entry)
+      and fixtures.get(entry.position) is some(declared)
+      and pick.variant < declared.variants.size
+      and plan.choices[pick.fixture][pick.variant].fixture == declared.name
+      and identical(plan.choices[pick.fixture][pick.variant].param, declared.variants[pick.variant])
+  }
+}
+
+pub spec fn names_of<Param: Copy + Owned>(plan: Plan<Param>, steps: [StepId]) -> [Text] {
+  steps.map(step => plan.steps.subjects.get(step)?.name else "")
+}
+
+pub spec fn are_same_names(a: [Text], b: [Text]) -> Bool {
+  (every name in a { b.has(name) }) and every name in b { a.has(name) }
+}
+
+// Whether `names` has the needs and all that they depend on, once each, and nothing else.
+spec fn are_all_under<Param: Copy + Owned>(
+  names: [Text],
+  needs: [Text],
+  fixtures: [Fixture<Param>],
+) -> Bool {
+  names.all_distinct(name => name)
+    and (every name in needs { names.has(name) })
+    and (every fixture in fixtures {
+      if names.has(fixture.name) {
+        every name in fixture.needs { names.has(name) }
+      }
+    })
+    and every name in names {
+      needs.has(name) or any user in names { fixture_needs(user, name, fixtures) }
+    }
 }
