@@ -24,5 +24,5 @@
 - A setup that fails gets no teardown, so it has to undo its own partial work. If the plan sets that fixture up again for other tests, it's tried again then.
 - A cancellation doesn't recall the steps that are out. Their reports count as usual, and a test that had already been skipped keeps its reason.
 - A step gets the values of the fixtures in its own `needs`, and not of those under them. It gets the parameters of both.
-- A step has to be reported to the run that it came from. Giving it to another is the caller's bug, which panics if that run's step of the same number isn't out, and otherwise goes unnoticed.
+- A step has to be reported to the run that it came from. Giving it to another is the caller's bug, which panics at the report unless that run has a step of the same number and kind out. If it has, the report is taken as that step's.
 - A run is a success once it has finished with every test passed and no setup or teardown failed. So a cancellation that cost no test doesn't spoil it, and a run with no tests is a success.

@@ -79,6 +79,10 @@ pub fn action_at<Param: Copy + Owned>(plan: Plan<Param>, step: StepId) -> Action
 }
 
 pub fn instance_at<Param: Copy + Owned>(plan: Plan<Param>, step: StepId) -> Instance<Param> {
+  require step < plan.steps.subjects.size
+  claim never panics
+  claim is_instance_of(result, plan, step)
+
   subject = plan.steps.subjects[step]
   choices = subject.picks.map(pick => plan.choices[pick.fixture][pick.variant])
   Instance { name: subject.name, choices }
@@ -86,7 +90,32 @@ pub fn instance_at<Param: Copy + Owned>(plan: Plan<Param>, step: StepId) -> Inst
 
 // The fixtures that a step's declaration names, each with the setup that makes its value.
 pub fn inputs_at<Param: Copy + Owned>(plan: Plan<Param>, step: StepId) -> List<(Str, StepId)> {
+  require step < plan.steps.subjects.size
+  claim never panics
+  claim result.size == steps_of(plan).subjects[step].inputs.size
+  claim every at, (name, setup) in result {
+    setup == steps_of(plan).subjects[step].inputs[at]
+      and steps_of(plan).layout.uses[step].has(setup)
+      and name == steps_of(plan).subjects[setup].name
+  }
+
   plan.steps.subjects[step].inputs.map(setup => (plan.steps.subjects[setup].name[..], setup))
+}
+
+pub spec fn steps_of<Param: Copy + Owned>(plan: Plan<Param>) -> Steps { plan.steps }
+
+// Whether an instance has a step's name, and the parameter for each of its picks.
+pub spec fn is_instance_of<Param: Copy + Owned>(
+  instance: Instance<Param>,
+  plan: Plan<Param>,
+  step: Int,
+) -> Bool {
+  subject = plan.steps.subjects.get(step) else return false
+  instance.name == subject.name
+    and instance.choices.size == subject.picks.size
+    and every at, pick in subject.picks {
+      identical(instance.choices[at], plan.choices[pick.fixture][pick.variant])
+    }
 }
 
 pub spec fn is_plan_of<Param: Copy + Owned>(

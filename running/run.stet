@@ -1,8 +1,8 @@
 // Hands out a plan's steps with the values that they need, and takes the caller's reports.
 
 import ../planning/instance { Instance }
-import ../planning/layout { StepId }
-import ../planning/plan { Plan, inputs_at, instance_at, layout_of }
+import ../planning/layout { Kind, StepId }
+import ../planning/plan { Plan, inputs_at, instance_at, layout_of, steps_of }
 import ./summary { Summary, summarize }
 import ./tracker { Tracker }
 
@@ -47,6 +47,13 @@ pub unique type Run<Param: Copy + Owned, Value: Owned, Error: Copy + Owned> {
   values: Map<StepId, Frozen<Value>>,  // By setup, until its teardown is handed out.
   errors: Map<StepId, Error>,
 }
+  claim identical(@tracker.layout, steps_of(@plan).layout)
+
+  // The tables are in step with the tracker.
+  claim every step in 0..@tracker.statuses.size { @values.has(step) == @tracker.is_up(step) }
+  claim every step in 0..@tracker.statuses.size {
+    @errors.has(step) == (@tracker.statuses[step] is :failed)
+  }
 
 pub fn Run.new(take plan: Plan<Param>) -> Run<Param, Value, Error> {
   Run { tracker: Tracker.new(layout_of(plan)), plan, values: Map(), errors: Map() }
@@ -55,20 +62,17 @@ pub fn Run.new(take plan: Plan<Param>) -> Run<Param, Value, Error> {
 // Hands out the earliest step of the plan that's ready. Several steps may be out at once, and can
 // be reported in any order, each to the run that it came from.
 pub fn Run.next(edit self) -> Next<Param, Value> {
-  match @tracker.next() {
-    :perform(id) => @hand_out(id)
-    :wait => :wait
-    :finished => :finished
-  }
-}
+  claim never panics
+  claim terminates
 
-fn Run.hand_out(edit self, id: StepId) -> Next<Param, Value> {
+  id = match @tracker.next() {
+    :perform(step) => step
+    :wait => return :wait
+    :finished => return :finished
+  }
+
   instance = instance_at(@plan, id)
-  var inputs = Inputs<Value>()
-  for (name, setup) in inputs_at(@plan, id) {
-    inputs[name] = @values.get(setup) else panic("a step's fixtures are up when it's handed out")
-  }
-
+  inputs = gather(inputs_at(@plan, id), @values)
   match @tracker.layout.kinds[id] {
     :setup => :setup(SetupStep { fixture: instance, inputs, id })
     :case => :test(TestStep { case: instance, inputs, id })
@@ -79,7 +83,25 @@ fn Run.hand_out(edit self, id: StepId) -> Next<Param, Value> {
   }
 }
 
+fn gather<Value: Owned>(
+  needs: [(Str, StepId)],
+  values: Map<StepId, Frozen<Value>>,
+) -> Inputs<Value> {
+  proved require every (_, setup) in needs { values.has(setup) }
+  claim never panics
+
+  var inputs = Inputs<Value>()
+  for (name, setup) in needs {
+    inputs[name] = values.get(setup) else panic("a step's fixtures are up when it's handed out")
+  }
+
+  inputs
+}
+
 pub fn Run.setup_succeeded(edit self, take step: SetupStep<Param, Value>, take value: Value) {
+  require @kind_if_out(step.id) is some(:setup), "the step is from another run"
+  claim never panics
+
   SetupStep { id, .. } = take step
   @tracker.report(id, is_success: true)
   @values[id] = Frozen.of(value)
@@ -87,27 +109,42 @@ pub fn Run.setup_succeeded(edit self, take step: SetupStep<Param, Value>, take v
 
 // Skips the tests that depend on this setup. It gets no teardown.
 pub fn Run.setup_failed(edit self, take step: SetupStep<Param, Value>, take error: Error) {
+  require @kind_if_out(step.id) is some(:setup), "the step is from another run"
+  claim never panics
+
   SetupStep { id, .. } = take step
   @record_failure(id, error)
 }
 
 pub fn Run.test_passed(edit self, take step: TestStep<Param, Value>) {
+  require @kind_if_out(step.id) is some(:case), "the step is from another run"
+  claim never panics
+
   TestStep { id, .. } = take step
   @tracker.report(id, is_success: true)
 }
 
 pub fn Run.test_failed(edit self, take step: TestStep<Param, Value>, take error: Error) {
+  require @kind_if_out(step.id) is some(:case), "the step is from another run"
+  claim never panics
+
   TestStep { id, .. } = take step
   @record_failure(id, error)
 }
 
 pub fn Run.teardown_succeeded(edit self, take step: TeardownStep<Param, Value>) {
+  require @kind_if_out(step.id) is some(:teardown(_)), "the step is from another run"
+  claim never panics
+
   TeardownStep { id, .. } = take step
   @tracker.report(id, is_success: true)
 }
 
 // The teardown isn't tried again, and the run goes on.
 pub fn Run.teardown_failed(edit self, take step: TeardownStep<Param, Value>, take error: Error) {
+  require @kind_if_out(step.id) is some(:teardown(_)), "the step is from another run"
+  claim never panics
+
   TeardownStep { id, .. } = take step
   @record_failure(id, error)
 }
@@ -119,7 +156,21 @@ fn Run.record_failure(edit self, id: StepId, take error: Error) {
 
 // Stops handing out setups and tests. Report the steps that are out, and keep calling `next` for
 // the teardowns until it returns `:finished`.
-pub fn Run.cancel(edit self) { @tracker.cancel() }
+pub fn Run.cancel(edit self) {
+  claim never panics
+
+  @tracker.cancel()
+}
+
+// Each report has to be of a step that's out, and of its own kind. Otherwise another run's test
+// could pass for a setup here, which would then be up with no value.
+fn Run.kind_if_out(self, id: StepId) -> Kind? {
+  if @tracker.statuses.get(id) is some(:running) { @tracker.layout.kinds[id] } else { none }
+}
 
 // Says how the run has gone so far. That's final once `next` has returned `:finished`.
-pub fn Run.summary(self) -> Summary<Param, Error> { summarize(@plan, @tracker.statuses, @errors) }
+pub fn Run.summary(self) -> Summary<Param, Error> {
+  claim never panics
+
+  summarize(@plan, @tracker.statuses, @errors)
+}

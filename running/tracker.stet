@@ -91,6 +91,7 @@ pub fn Tracker.new(take layout: Layout) -> Tracker {
 // Hands out the earliest step that's ready, and skips the ones on the way that have nothing to do.
 pub fn Tracker.next(edit self) -> Turn {
   claim terminates
+  claim never panics
   claim @is_canceled == old @is_canceled
   claim if result is :perform(step) {
     step < @statuses.size and old @statuses[step] is :pending and @statuses[step] is :running
@@ -149,6 +150,8 @@ fn Tracker.advance(edit self) -> Turn? {
 // Records how a step went. A failed setup blocks the cases that use it.
 pub fn Tracker.report(edit self, step: StepId, is_success: Bool) {
   require step < @statuses.size and @statuses[step] is :running
+  claim never panics
+  claim terminates
   claim @statuses[step] == if is_success { :succeeded } else { :failed }
   claim @is_canceled == old @is_canceled
   claim every other in 0..@statuses.size {
@@ -171,6 +174,8 @@ pub fn Tracker.report(edit self, step: StepId, is_success: Bool) {
 
 // Gives up the cases that haven't started, which leaves no setup needed.
 pub fn Tracker.cancel(edit self) {
+  claim never panics
+  claim terminates
   claim @is_canceled
   claim every step in 0..@statuses.size {
     @statuses[step]
@@ -215,4 +220,12 @@ spec fn Tracker.agrees_with_schedule(self, step: Int) -> Bool {
     :blocked(_) | :canceled =>
       @layout.kinds[step] is :case and @schedule.stages[step] is not :started
   }
+}
+
+// Whether the step is a setup that succeeded, and whose teardown hasn't been handed out.
+pub spec fn Tracker.is_up(self, step: Int) -> Bool {
+  @layout.kinds[step] is :setup
+    and @statuses[step] is :succeeded
+    and @layout.teardowns[step] is some(teardown)
+    and @statuses[teardown] is :pending
 }
