@@ -5,7 +5,7 @@ import ../planning/layout { Kind, StepId }
 import ../planning/plan {
   Plan, inputs_at, instance_at, is_instance_of, layout_of, names_of, are_same_names, steps_of,
 }
-import ./summary { Summary, summarize }
+import ./summary { Summary, is_summary_of, summarize }
 import ./tracker { Status, Tracker, may_become }
 
 // The values of the fixtures that a test or a fixture listed in `needs`, by name. They're shared
@@ -243,6 +243,12 @@ fn Run.kind_if_out(self, id: StepId) -> Kind? {
 // Says how the run has gone so far. That's final once `next` has returned `:finished`.
 pub fn Run.summary(self) -> Summary<Param, Error> {
   claim never panics
+  claim is_summary_of(result, @plan, @tracker.statuses, @errors)
+
+  // A run is a success just if it's over, with every case passed and no step failed.
+  claim result.is_success() == every step, status in @tracker.statuses {
+    status is :succeeded or (status is :unneeded and @tracker.layout.kinds[step] is not :case)
+  }
 
   summarize(@plan, @tracker.statuses, @errors)
 }

@@ -2,7 +2,7 @@
 
 import ../planning/instance { Action, Instance }
 import ../planning/layout { StepId }
-import ../planning/plan { Plan, action_at, instance_at }
+import ../planning/plan { Plan, action_at, instance_at, is_instance_of, steps_of }
 import ./tracker { Status }
 
 // Both lists are in the plan's order, whatever order the reports came in.
@@ -54,9 +54,15 @@ pub fn summarize<Param: Copy + Owned, Error: Copy + Owned>(
   statuses: [Status],
   errors: Map<StepId, Error>,
 ) -> Summary<Param, Error> {
+  proved require statuses.size == steps_of(plan).subjects.size
+  claim is_summary_of(result, plan, statuses, errors)
+
   var results = List<CaseResult<Param, Error>>()
   var fixture_failures = List<FixtureFailure<Param, Error>>()
   for step, status in statuses {
+    invariant are_results(results, cases_before(step, plan), plan, statuses, errors)
+    invariant are_failures(fixture_failures, failures_before(step, plan, statuses), plan, errors)
+
     action = action_at(plan, step)
     if action is :test(case) {
       outcome: Outcome<Param, Error> = match status {
@@ -76,4 +82,73 @@ pub fn summarize<Param: Copy + Owned, Error: Copy + Owned>(
 
   is_finished = statuses.all(status => status is not :pending | :running)
   Summary { results, fixture_failures, is_finished }
+}
+
+// Whether a summary has each case, and each setup and teardown that failed, in the plan's order.
+pub spec fn is_summary_of<Param: Copy + Owned, Error: Copy + Owned>(
+  summary: Summary<Param, Error>,
+  plan: Plan<Param>,
+  statuses: [Status],
+  errors: Map<StepId, Error>,
+) -> Bool {
+  are_results(summary.results, cases_before(statuses.size, plan), plan, statuses, errors)
+    and are_failures(
+      summary.fixture_failures,
+      failures_before(statuses.size, plan, statuses),
+      plan,
+      errors,
+    )
+    and summary.is_finished == every status in statuses { status is not :pending | :running }
+}
+
+spec fn cases_before<Param: Copy + Owned>(end: Int, plan: Plan<Param>) -> [Int] {
+  range_list(0, end).filter(step => steps_of(plan).layout.kinds.get(step) is some(:case))
+}
+
+spec fn failures_before<Param: Copy + Owned>(
+  end: Int,
+  plan: Plan<Param>,
+  statuses: [Status],
+) -> [Int] {
+  range_list(0, end).filter(
+    step => steps_of(plan).layout.kinds.get(step) is not some(:case)
+      and statuses.get(step) is some(:failed)
+  )
+}
+
+spec fn are_results<Param: Copy + Owned, Error: Copy + Owned>(
+  results: [CaseResult<Param, Error>],
+  steps: [Int],
+  plan: Plan<Param>,
+  statuses: [Status],
+  errors: Map<StepId, Error>,
+) -> Bool {
+  results.size == steps.size and every at, step in steps {
+    is_instance_of(results[at].case, plan, step)
+      and statuses.get(step) is some(status)
+      and match results[at].outcome {
+        :passed => status is :succeeded
+        :failed(error) => status is :failed and identical(errors.get(step), error)
+        :skipped(fixture) => status is :blocked(setup) and is_instance_of(fixture, plan, setup)
+        :canceled => status is :canceled
+        :unfinished => status is :pending | :running
+      }
+  }
+}
+
+spec fn are_failures<Param: Copy + Owned, Error: Copy + Owned>(
+  failures: [FixtureFailure<Param, Error>],
+  steps: [Int],
+  plan: Plan<Param>,
+  errors: Map<StepId, Error>,
+) -> Bool {
+  failures.size == steps.size and every at, step in steps {
+    identical(errors.get(step), failures[at].error)
+      and steps_of(plan).layout.kinds.get(step) is some(kind)
+      and match failures[at].action {
+        :setup(fixture) => kind is :setup and is_instance_of(fixture, plan, step)
+        :teardown(fixture) => kind is :teardown(_) and is_instance_of(fixture, plan, step)
+        :test(_) => false
+      }
+  }
 }
