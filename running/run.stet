@@ -304,3 +304,32 @@ spec fn Run.has_recorded(
     step == id or before.tracker.statuses.get(step) == status or status == :blocked(id)
   }
 }
+
+// These let proved.stet speak of what's private here.
+
+pub spec fn plan_of<Param: Copy + Owned, Value: Owned, Error: Copy + Owned>(
+  run: Run<Param, Value, Error>,
+) -> Plan<Param> {
+  run.plan
+}
+
+pub spec fn id_of<Param: Copy + Owned, Value: Owned>(next: Next<Param, Value>) -> StepId? {
+  match next {
+    :setup(step) => step.id
+    :test(step) => step.id
+    :teardown(step) => step.id
+    :wait | :finished => none
+  }
+}
+
+pub spec fn is_out<Param: Copy + Owned, Value: Owned, Error: Copy + Owned>(
+  next: Next<Param, Value>,
+  run: Run<Param, Value, Error>,
+) -> Bool {
+  match next {
+    :setup(step) => run.kind_if_out(step.id) is some(:setup)
+    :test(step) => run.kind_if_out(step.id) is some(:case)
+    :teardown(step) => run.kind_if_out(step.id) is some(:teardown(_))
+    :wait | :finished => false
+  }
+}
