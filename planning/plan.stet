@@ -15,7 +15,7 @@ pub type Plan<Param: Copy + Owned> {
   steps: Steps,
   catalog: ProofOnly<Catalog>,
 }
-  claim @steps.follow(@catalog)
+  claim @steps.follow(@catalog) and @steps.keep_tests_apart(@catalog)
   claim @choices.size == @catalog.fixtures.size
     and every id, entry in @catalog.fixtures { @choices[id].size == entry.variant_count }
 
@@ -28,7 +28,7 @@ pub fn Plan.new(
   fixtures: [Fixture<Param>],
   tests: [Test],
   max_cases: Size = Size.max_items(),
-) -> Plan<Param> fails Refusal {
+) -> Plan<Param> fails Refusal uses nothing {
   // Declarations with a fault are always refused, and no refusal names a fault that isn't there.
   claim if succeeds {
     every refusal: Refusal { not is_fault(refusal, fixtures, tests) }

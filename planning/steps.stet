@@ -18,7 +18,7 @@ pub data Steps { layout: Layout = Layout.new(), subjects: List<Subject> = [], co
 // last.
 pub fn lay_out(catalog: Catalog, cases: [Case]) -> Steps {
   proved require every case in cases { is_case(case, catalog) }
-  claim result.follow(catalog)
+  claim result.follow(catalog) and result.keep_tests_apart(catalog)
   claim every case: Case { result.count_of(case) == cases.count_of(case) }
 
   sharing = share_fixtures(catalog, cases)
@@ -53,6 +53,7 @@ type Builder {
   last_teardowns: Map<FixtureId, StepId> = Map(),
 }
   claim are_right(@lifetimes, @catalog) and @steps.follow(@catalog)
+  claim @steps.keep_tests_apart(@catalog)
   claim @setups.size <= @lifetimes.size and every id, setup in @setups {
     @steps.is_setup_of(setup, @lifetimes[id].fixture)
       and @steps.subjects[setup].picks == @lifetimes[id].picks
@@ -67,8 +68,11 @@ type Builder {
 
 // Begins those of a case's lifetimes that are new.
 fn Builder.add_setups(edit self, usage: Usage) {
+  claim every id in usage.uses { @is_free(id) }
+
   var shared_setups = List<StepId>()
-  for id in usage.uses {
+  for done, id in usage.uses {
+    invariant every earlier in usage.uses[..done] { @is_free(earlier) }
     invariant identical(@catalog, old @catalog) and @lifetimes == old @lifetimes
     invariant every case: Case { @steps.count_of(case) == (old @steps).count_of(case) }
 
@@ -92,6 +96,8 @@ fn Builder.add_setups(edit self, usage: Usage) {
 
 fn Builder.add_setup(edit self, id: LifetimeId, after: [StepId]) {
   require id == @setups.size
+  claim @is_free(id)
+  claim every other in 0..id { not (old self).is_free(other) or @is_free(other) }
 
   lifetime = @lifetimes[id]
   entry = @catalog.fixtures[lifetime.fixture]
@@ -111,6 +117,7 @@ fn Builder.add_setup(edit self, id: LifetimeId, after: [StepId]) {
 
 fn Builder.add_case(edit self, case: Case, usage: Usage) {
   proved require is_case(case, @catalog), is_usage_of(usage, case, @lifetimes, @catalog)
+  proved require every id in usage.uses { @is_free(id) }
   claim every other: Case {
     @steps.count_of(other) == (old @steps).count_of(other) + Int(other == case)
   }
@@ -136,6 +143,31 @@ fn Builder.setups_of(self, ids: [LifetimeId]) -> List<StepId> {
   claim every at, id in ids { id < @setups.size and result[at] == @setups[id] }
 
   ids.map(id => @setups[id])
+}
+
+// Whether a lifetime is shared, or has begun and is yet to be used by a case.
+spec fn Builder.is_free(self, id: Int) -> Bool {
+  lifetime = @lifetimes.get(id) else return false
+  @catalog.fixtures.get(lifetime.fixture)?.scope is some(:shared)
+    or (@setups.get(id) is some(setup) and every step, kind in @steps.layout.kinds {
+      kind is not :case or not @steps.layout.uses[step].has(setup)
+    })
+}
+
+// Whether two cases only ever have a setup in common if its fixture is shared.
+pub spec fn Steps.keep_tests_apart(self, catalog: Catalog) -> Bool {
+  every step in 0..@layout.kinds.size {
+    every earlier in 0..step {
+      if @layout.kinds[step] is :case and @layout.kinds[earlier] is :case {
+        every setup in @layout.uses[step] {
+          if @layout.uses[earlier].has(setup) {
+            @subjects.get(setup)?.source is some(:fixture(id))
+              and catalog.fixtures.get(id)?.scope is some(:shared)
+          }
+        }
+      }
+    }
+  }
 }
 
 // Whether every step is about an entry of the catalog, and has just the fixtures that it calls for.
