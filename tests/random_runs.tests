@@ -82,3 +82,29 @@ test "when one fixture always fails, exactly the cases that depend on it are los
   cases = suite.tests.flat_map(declared => suite.instances(declared.name))
   expect ran.sorted() == cases.filter(case => not suite.depends_on(case, broken)).map(key).sorted()
 }
+
+test "a fixture is up from its first test to its last, and those that end together go in reverse" (
+  seed: u64,
+) {
+  var rng = random.new(seed)
+  suite = random_suite(edit rng)
+  actions = Plan<Int>.new(suite.declared, suite.tests).actions()
+  var last_undone = actions.size  // The setup of the teardown just before, if there was one.
+  for at, action in actions {
+    match action {
+      :setup(fixture) => {
+        following = actions[at..].first_where(other => other is not :setup(_))
+        expect following is some(:test(case)) and suite.depends_on(case, fixture)
+      }
+      :test(_) => last_undone = actions.size
+      :teardown(fixture) => {
+        preceding = actions[..at].last_where(other => other is not :teardown(_))
+        expect preceding is some(:test(case)) and suite.depends_on(case, fixture)
+
+        setup = try actions[..at].find_last_where(other => other == :setup(fixture))
+        expect setup < last_undone
+        last_undone = setup
+      }
+    }
+  }
+}
