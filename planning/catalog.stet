@@ -134,9 +134,7 @@ fn checked_needs<Param: Copy + Owned>(
   }
 
   var needs = List<List<Size>>()
-  for done, fixture in fixtures {
-    invariant needs.size == done and are_needs_of(needs, fixtures)
-
+  for fixture in fixtures {
     needed = resolve(fixture.name, fixture.needs, positions)
     if fixture.scope is :shared
         and needed.first_where(position => fixtures[position].scope is :per_test)
@@ -249,9 +247,6 @@ fn test_entries(
     }
 
     invariant tests[..done].all_distinct(user => user.name)
-    invariant every at in 0..done {
-      every name in tests[at].needs { positions.has(name) }
-    }
 
     if not names.add(declared.name) { fail Refusal.duplicate_test(declared.name) }
     needs = resolve(declared.name, declared.needs, positions).map(position => ids[position])

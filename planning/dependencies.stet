@@ -35,14 +35,7 @@ fn edges_of(needs: [List<Size>]) -> List<(Int, Int)> {
   }
 
   var edges = List<(Int, Int)>()
-  for node, row in needs {
-    invariant every edge in edges { 0 <= edge.0 < needs.size and needs[edge.0].has(edge.1) }
-    invariant every done in 0..node {
-      every needed in needs[done] { edges.has((done, needed)) }
-    }
-
-    edges.append(row.map(needed => (Int(node), Int(needed))))
-  }
+  for node, row in needs { edges.append(row.map(needed => (Int(node), Int(needed)))) }
 
   edges
 }

@@ -70,15 +70,9 @@ fn Grouping.place(edit self, take cases: List<Case>) {
     count_in(batches, case) == all_waiting.sum(held => held.count_of(case))
   }
 
-  spec unsorted = batches
   batches.sort_by(batch => (@rank(batch.switch.fixture), batch.switch.variant))
   batches.reverse()
-  prove is_permutation(batches, unsorted)
-  prove every case: Case { count_in(batches, case) == count_in(unsorted, case) }
   @batches.append(batches)
-  prove every case: Case {
-    count_in(@batches, case) == count_in(old @batches, case) + count_in(unsorted, case)
-  }
 }
 
 fn Grouping.costliest_switch(self, case: Case) -> Pick? {

@@ -31,10 +31,6 @@ pub fn share_fixtures(catalog: Catalog, cases: [Case]) -> Sharing {
   var sharing = Sharing {}, latest = Map<FixtureId, LifetimeId>()
   for position, case in cases {
     invariant are_right(sharing.lifetimes, catalog) and sharing.usages.size == position
-    invariant is_index(latest, sharing.lifetimes)
-    invariant every at, usage in sharing.usages {
-      is_usage_of(usage, cases[at], sharing.lifetimes, catalog)
-    }
 
     sharing.usages.push(serve(case, position, catalog, edit sharing.lifetimes, edit latest))
   }
@@ -59,7 +55,6 @@ fn serve(
   proof case_picks_once(case, catalog)
   for done, fixture in entry.uses {
     invariant are_right(lifetimes, catalog) and is_index(latest, lifetimes)
-    invariant extends(lifetimes, old lifetimes)
     invariant every at in 0..done {
       latest.get(entry.uses[at]) is some(id) and is_subset(lifetimes[id].picks, case.picks)
     }

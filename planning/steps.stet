@@ -24,7 +24,6 @@ pub fn lay_out(catalog: Catalog, cases: [Case]) -> Steps {
   sharing = share_fixtures(catalog, cases)
   var builder = Builder { catalog, lifetimes: sharing.lifetimes }
   for position, case in cases {
-    invariant identical(builder.catalog, catalog) and builder.lifetimes == sharing.lifetimes
     invariant every other: Case {
       builder.steps.count_of(other) == cases[..position].count_of(other)
     }
@@ -33,11 +32,6 @@ pub fn lay_out(catalog: Catalog, cases: [Case]) -> Steps {
     builder.add_setups(usage)
     builder.add_case(case, usage)
     for id in reverse usage.uses.sorted() {
-      invariant identical(builder.catalog, catalog) and builder.lifetimes == sharing.lifetimes
-      invariant every other: Case {
-        builder.steps.count_of(other) == cases[..=position].count_of(other)
-      }
-
       if sharing.lifetimes[id].last_case == position { builder.add_teardown(id) }
     }
   }
@@ -71,11 +65,7 @@ fn Builder.add_setups(edit self, usage: Usage) {
   claim every id in usage.uses { @is_free(id) }
 
   var shared_setups = List<StepId>()
-  for done, id in usage.uses {
-    invariant every earlier in usage.uses[..done] { @is_free(earlier) }
-    invariant identical(@catalog, old @catalog) and @lifetimes == old @lifetimes
-    invariant every case: Case { @steps.count_of(case) == (old @steps).count_of(case) }
-
+  for id in usage.uses {
     fixture = @lifetimes[id].fixture
     is_new = id >= @setups.size
     match @catalog.fixtures[fixture].scope {

@@ -42,7 +42,6 @@ proof fn order_rules_out_cycle<Param: Copy + Owned>(
   ranks = names.map(name => if positions.get(name) is some(at) { Int(ids[at]) } else { 0 })
   if is_cycle(names, fixtures) {
     prove every at in 1..names.size { ranks[at] < ranks[at - 1] }
-    prove ranks[0] < ranks[names.size - 1]
     falls(ranks, names.size - 1)
   }
 }

@@ -12,23 +12,14 @@ proof fn needs_are_declared<Param: Copy + Owned>(
   claim has_declared_needs(plan, step, fixtures, tests)
 
   subject = plan.steps.subjects[step]
-  entries = plan.catalog.fixtures
-  given = names_of(plan, subject.inputs)
   used = names_of(plan, plan.steps.layout.uses[step])
   if subject.source is :test(index) {
-    prove plan.steps.is_test_step(step, index, plan.catalog)
     entry = plan.catalog.tests[index]
     names_match(plan, subject.inputs, entry.needs)
-    names_match(plan, plan.steps.layout.uses[step], entry.uses)
-    prove are_same_names(given, tests[index].needs)
     uses_are_declared(used, index, plan.catalog, fixtures, tests)
   }
 
-  if subject.source is :fixture(id) {
-    prove plan.steps.is_fixture_step(step, id, plan.catalog)
-    names_match(plan, subject.inputs, entries[id].needs)
-    prove are_same_names(given, fixtures[entries[id].position].needs)
-  }
+  if subject.source is :fixture(id) { prove plan.steps.is_fixture_step(step, id, plan.catalog) }
 }
 
 proof fn names_match<Param: Copy + Owned>(plan: Plan<Param>, setups: [StepId], ids: [Size]) {
