@@ -12,6 +12,8 @@
 5. A caller who reports every step is never stuck, and the run ends.
 6. Cycles, missing fixtures and shared fixtures that depend on per-test ones are refused before anything starts.
 7. The same declarations always give the same plan.
+8. A run never panics while its steps are reported to it, since that would leave fixtures up.
+9. Code that drops a step, or reports one twice, doesn't compile.
 
 ## Other rules
 - Every declaration is checked, including fixtures that no test needs. If there are several faults, one is reported.

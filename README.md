@@ -91,15 +91,36 @@ Only one variant of a shared fixture is up at a time, so the order of the cases 
 - **Values are shared and read-only,** and needn't be copyable. For a resource that steps change or use up, keep it in a table of your own, and make its key the value.
 
 ## What's proved
-These hold for every order of reports, failures and cancellation. They're proved of the tracker, which decides what `next` hands out.
+Of `Plan.new`, for any declarations:
+- It never accepts a cycle, a missing fixture, a shared fixture that needs a per-test one, or a repeated name. If it refuses for one of those, the fault that it names is really there. For a cycle, that's checked on each refusal.
+- The plan has one case for each combination of each test's variants, and no others.
+- A step's inputs are the fixtures in its declaration's `needs`, with none missing and none extra. A test *uses* one setup of each fixture that it depends on, directly or not, and no others. A setup or a teardown uses those of its inputs.
+- A step's parameters are declared variants, and the setups that it uses have the same ones.
+- No two cases use the same setup of a per-test fixture.
+
+Of `Run`, for every order of reports, failures and cancellation:
+- `next`, `cancel` and `summary` never panic, and nor does reporting a step to the run that it came from.
 - No step is handed out twice, and a setup has only one teardown.
 - A teardown is only handed out if its setup succeeded. When a run finishes, each setup that succeeded has had its teardown reported.
-- A teardown isn't handed out while any test, setup or teardown that the plan lists as using its fixture is out or still to come.
-- A step is only handed out if the setups that the plan lists for it succeeded.
-- A test is only left out if one of those setups failed, or the run was canceled. After a cancellation, only teardowns are handed out.
-- The tracker always answers, and only says to wait while a step is out.
+- A teardown isn't handed out while any test, setup or teardown that uses its fixture is out or still to come.
+- A step is only handed out if the setups that it uses succeeded. It has the plan's name and parameters, and the values that those setups reported for its inputs. A teardown has its own setup's value too.
+- A test is only left out if one of its setups failed, or the run was canceled. After a cancellation, only teardowns are handed out.
+- `next` always answers, and only says to wait while a step is out.
+- The summary has every case's outcome and every failed setup and teardown, with the errors that were reported. It's a success just when the run is over, every case passed and no step failed.
 
-The proofs rest on conditions that are checked at run time: that the planner never uses a fixture after its teardown and gives every setup one, and that a reported step is one that's out. They don't rule out a panic.
+proved.stet joins the two, for a caller that holds any number of steps at once.
+
+**Where the proofs stop.** They assume that memory doesn't run out, and that the claims of Stet's `graph` and standard libraries hold. Generic code is proved for the types that this package tries it with. Your own program's first `stet prove` or release proves some of it again for your types, which takes a minute or so.
+
+## What's checked at run time
+- `Plan.new` checks that the planner never uses a fixture after its teardown, and `Run.new` that every setup has one. The proofs rest on those checks. They aren't proved to pass, so a bug in the planner could panic there, but only before anything is set up.
+- A report checks that a step of its number and kind is out, and panics if not. That catches some steps that are given to the wrong run, but not all.
 
 ## What's only tested
-The refusals, the expansion of variants, the grouping and its repeatability, that the plan lists the right fixtures for each step, that variants of a shared fixture never overlap, the values and parameters that steps carry, and the summary. Besides examples, random suites are run with random overlaps, failures and cancellations, and audited against a separate model. test/large.stet plans and runs suites of up to 200,000 cases or 100,000 fixtures, each in about a second.
+- That planning comes back with a plan or a refusal, and that `max_cases` refuses no more and no less than it should.
+- The order that grouping chooses, and that it's repeatable, though the compiler does see to it that planning can't read a clock or anything else outside.
+- That a shared fixture is reused, that its variants never overlap, and just when each fixture is set up and torn down.
+- `plan.actions()`, `plan.cost()`, `param`, and how things print.
+- That code which drops a step, reports one twice or copies a run doesn't compile. test/misuse.sh gives such code to the compiler.
+
+Besides examples, random suites are run with random overlaps, failures and cancellations, and audited against a separate model. test/large.stet plans and runs suites of up to 200,000 cases or 100,000 fixtures, each in a few seconds at most.

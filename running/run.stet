@@ -3,7 +3,7 @@
 import ../planning/instance { Instance }
 import ../planning/layout { Kind, StepId }
 import ../planning/plan {
-  Plan, inputs_at, instance_at, is_instance_of, layout_of, names_of, are_same_names, steps_of,
+  Plan, are_same_names, inputs_at, instance_at, is_instance_of, layout_of, names_of, steps_of,
 }
 import ./summary { Summary, is_summary_of, summarize }
 import ./tracker { Status, Tracker, may_become }
