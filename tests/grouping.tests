@@ -1,4 +1,6 @@
 import fixtures { Cost, Fixture, Plan, Test }
+import random
+import ./suites { Suite, random_suite }
 
 fn two_variants(name: Str, cost: Cost) -> Fixture<Int> {
   Fixture { name, variants: [0, 1], cost, scope: :shared }
@@ -49,6 +51,18 @@ test "a switch also costs the shared fixtures above it, if a test uses them" {
   expect setup_count(bare, "db") == 3 and setup_count(bare, "browser") == 2
 }
 
+test "a switch costs the shared fixtures above it, however far up they are" {
+  declared: List<Fixture<Int>> = [
+    two_variants("browser", 10),
+    two_variants("db", 1),
+    Fixture { name: "schema", needs: ["db"], scope: :shared },
+    Fixture { name: "seed", needs: ["schema"], cost: 100, scope: :shared },
+  ]
+
+  plan = Plan<Int>.new(declared, [Test { name: "t", needs: ["browser", "seed"] }])
+  expect setup_count(plan, "seed") == 2 and setup_count(plan, "browser") == 3
+}
+
 test "a per-test fixture's cost doesn't affect the order, since it's never reused" {
   declared: List<Fixture<Int>> = [
     Fixture { name: "user", variants: [0, 1], cost: 1000 },
@@ -75,4 +89,40 @@ test "with every combination in use, each case after the first costs one setup" 
 
   costliest = try declared.first_where(fixture => costs.all(cost => cost <= fixture.cost))
   expect setup_count(plan, costliest.name) == costliest.variants.size
+}
+
+fn shared_in_use(suite: Suite) -> List<Fixture<Int>> {
+  suite.declared.filter(fixture => {
+    fixture.scope is :shared
+      and suite.tests.any(declared => suite.closure(declared.name).has(fixture.name))
+  })
+}
+
+fn switch_cost(suite: Suite, name: Str) -> Int {
+  shared_in_use(suite).filter(user => suite.closure(user.name).has(name)).sum(user => user.cost)
+}
+
+test "in any suite, the fixture that costs most to switch has each variant once" (seed: u64) {
+  var rng = random.new(seed)
+  suite = random_suite(edit rng)
+  plan = Plan<Int>.new(suite.declared, suite.tests)
+  switched = shared_in_use(suite).filter(fixture => fixture.variants.size > 1)
+  highest = switched.map(fixture => switch_cost(suite, fixture.name)).max() else return
+  costliest = switched.filter(fixture => switch_cost(suite, fixture.name) == highest)
+  expect costliest.any(fixture => setup_count(plan, fixture.name) == fixture.variants.size)
+}
+
+test "a shared fixture is only set up again if it, or one under it, has switched" (seed: u64) {
+  var rng = random.new(seed)
+  suite = random_suite(edit rng)
+  setups = Plan<Int>.new(suite.declared, suite.tests)
+    .actions()
+    .filter_map(action => if action is :setup(fixture) { fixture } else { none })
+  for at, fixture in setups {
+    if suite.fixture(fixture.name).scope is :per_test { continue }
+    previous = setups[..at].find_last_where(other => other == fixture) else continue
+    expect setups[previous..at].any(other => {
+      suite.closure(fixture.name).has(other.name) and not suite.depends_on(fixture, other)
+    })
+  }
 }
