@@ -21,6 +21,7 @@
 - A need that's listed twice counts once.
 - A fixture with an empty list of variants takes no parameter, and its tests run once. Variants are told apart by position, so two equal ones give two cases.
 - In a plan, a fixture is set up just before the first test that uses it and torn down just after the last. Fixtures that end together are torn down in the reverse of the order that they were set up in. A caller who takes several steps at once may get a later step sooner, if it's ready.
+- A test's per-test fixtures aren't set up until all of its shared ones are, even those that they don't need.
 - When a shared fixture changes variant, the shared fixtures that depend on it are torn down first, and set up again if they're still needed.
 - A teardown that fails isn't tried again. It counts as done, so the fixtures under it are still torn down, and the fixture's next variant is still set up.
 - A setup that fails gets no teardown, so it has to undo its own partial work. If the plan sets that fixture up again for other tests, it's tried again then.

@@ -13,6 +13,7 @@ type Record {
   inputs: Map<Text, Int>,
   holds: Set<Int>,  // The values that the step relies on, directly or not.
   state: State = :out,
+  reported_after: Int = 0,  // How many steps had been handed out when it was reported.
   teardown: Int? = none,
 }
 
@@ -104,10 +105,17 @@ fn Audit.record(edit self, take action: Action<Int>, subject: Instance<Int>, giv
     expect names.add(fixture.name)  // Two routes to one fixture lead to one value.
     if action is :test(_) and @suite.fixture(fixture.name).scope is :per_test {
       expect not @steps.any(record => record.action is :test(_) and record.holds.has(value))
+
+      // It wasn't set up until all of the test's shared fixtures were.
+      expect holds.all(other => not @is_shared(other) or @steps[other].reported_after <= value)
     }
   }
 
   @steps.push(Record { action, inputs, holds })
+}
+
+fn Audit.is_shared(self, value: Int) -> Bool {
+  @steps[value].action is :setup(fixture) and @suite.fixture(fixture.name).scope is :shared
 }
 
 pub fn Audit.report(edit self, number: Int, take next: Step, is_success: Bool) {
@@ -122,6 +130,7 @@ pub fn Audit.report(edit self, number: Int, take next: Step, is_success: Bool) {
   }
 
   @steps[number].state = if is_success { :succeeded } else { :failed }
+  @steps[number].reported_after = @steps.size
 }
 
 // Checks a finished run's summary against what happened.
