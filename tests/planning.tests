@@ -1,4 +1,5 @@
 import fixtures { Fixture, Plan, Test }
+import tasks
 
 fn listing(declared: [Fixture<Int>], tests: [Test]) -> List<Text> {
   Plan<Int>.new(declared, tests).actions().map(action => "{action}")
@@ -86,4 +87,15 @@ test "a plan is refused for a bad declaration, or for too many cases" {
     tests,
     max_cases: 1,
   ) fails :too_many_cases(_)
+}
+
+test "a test with thousands of fixtures of both scopes is planned in a little memory" {
+  declared = List.filled_by(10_000, n => Fixture<Int> {
+    name: "f{n}",
+    scope: if n % 2 == 0 { :shared } else { :per_test },
+  })
+
+  tests = [Test { name: "t", needs: declared.map(fixture => fixture.name) }]
+  limits = tasks.Limits { memory: 50_000_000 }
+  expect tasks.isolated(limits, () => Plan<Int>.new(declared, tests).cost()) == 10_000
 }
