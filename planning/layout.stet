@@ -4,7 +4,8 @@
 // A step is known by its position. One that's a setup also stands for the value that it makes.
 pub type StepId = Size
 
-pub type Kind = setup | case | teardown(StepId)
+// A join does nothing, and a user never sees it. Waiting for it stands for waiting for many steps.
+pub type Kind = setup | case | teardown(StepId) | join
 
 // Each list has an item for each step.
 pub type Layout {
@@ -68,15 +69,27 @@ pub type Layout {
 
 pub fn Layout.new() -> Layout { Layout {} }
 
-// Adds a setup, which also waits for the steps in `after` but doesn't depend on how they end.
-pub fn Layout.add_setup(edit self, uses: [StepId], after: [StepId]) -> StepId {
-  require uses.all(setup => @is_up(setup)), after.all(step => step < @kinds.size)
+// Adds a setup, which also waits for the step `after` but doesn't depend on how that ends.
+pub fn Layout.add_setup(edit self, uses: [StepId], after: StepId? = none) -> StepId {
+  require uses.all(setup => @is_up(setup)), if after is some(step) { step < @kinds.size }
 
   step = @kinds.size
   add_user(edit @users, uses)
   @kinds.push(:setup)
   @uses.push(copy uses)
-  @waits_for.push(uses + after)
+  @waits_for.push(if after is some(earlier) { uses + [earlier] } else { copy uses })
+  @teardowns.push(none)
+  step
+}
+
+pub fn Layout.add_join(edit self, steps: [StepId]) -> StepId {
+  require steps.all(step => step < @kinds.size)
+
+  step = @kinds.size
+  @kinds.push(:join)
+  @uses.push([])
+  @users.push([])
+  @waits_for.push(copy steps)
   @teardowns.push(none)
   step
 }

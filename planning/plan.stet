@@ -60,7 +60,12 @@ pub fn Plan.new(
 
 // Lists the steps in the order that a caller gets them, if it takes one at a time and none fails.
 pub fn Plan.actions(self) -> List<Action<Param>> {
-  List.filled_by(@steps.subjects.size, step => action_at(self, step))
+  var actions = List<Action<Param>>()
+  for step in 0..@steps.subjects.size {
+    if action_at(self, step) is some(action) { actions.push(action) }
+  }
+
+  actions
 }
 
 // The sum of the costs of all the setups.
@@ -70,11 +75,12 @@ pub fn Plan.cost(self) -> i128 { @steps.cost }
 
 pub fn layout_of<Param: Copy + Owned>(plan: Plan<Param>) -> Layout { plan.steps.layout }
 
-pub fn action_at<Param: Copy + Owned>(plan: Plan<Param>, step: StepId) -> Action<Param> {
+pub fn action_at<Param: Copy + Owned>(plan: Plan<Param>, step: StepId) -> Action<Param>? {
   match plan.steps.layout.kinds[step] {
     :setup => :setup(instance_at(plan, step))
     :case => :test(instance_at(plan, step))
     :teardown(_) => :teardown(instance_at(plan, step))
+    :join => none
   }
 }
 
@@ -141,16 +147,16 @@ pub spec fn has_declared_needs<Param: Copy + Owned>(
   subject = plan.steps.subjects[step]
   given = names_of(plan, subject.inputs)
   used = names_of(plan, plan.steps.layout.uses[step])
-  if plan.steps.layout.kinds[step] is :case {
-    any declared in tests {
+  match plan.steps.layout.kinds[step] {
+    :case => any declared in tests {
       declared.name == subject.name
         and are_same_names(given, declared.needs)
         and are_all_under(used, declared.needs, fixtures)
     }
-  } else {
-    used == given and any declared in fixtures {
+    :setup | :teardown(_) => used == given and any declared in fixtures {
       declared.name == subject.name and are_same_names(given, declared.needs)
     }
+    :join => given.is_empty()
   }
 }
 

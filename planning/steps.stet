@@ -8,8 +8,8 @@ import ./lifetimes { Lifetime, LifetimeId, Usage, are_right, is_usage_of, share_
 // The test or the fixture that a step is about, and the setups whose values it's given.
 pub data Subject { source: Source, name: Text, picks: List<Pick>, inputs: List<StepId> }
 
-// Where a subject is in the catalog.
-pub type Source = fixture(FixtureId) | test(Size)
+// Where a subject is in the catalog. A join is about nothing.
+pub type Source = fixture(FixtureId) | test(Size) | nothing
 
 // There's a subject for each step. The cost is that of all the setups.
 pub data Steps { layout: Layout = Layout.new(), subjects: List<Subject> = [], cost: i128 = 0 }
@@ -64,27 +64,36 @@ type Builder {
 fn Builder.add_setups(edit self, usage: Usage) {
   claim every id in usage.uses { @is_free(id) }
 
-  var shared_setups = List<StepId>()
+  var awaited = List<StepId>()  // The case's shared setups, or a join of them.
   for id in usage.uses {
     fixture = @lifetimes[id].fixture
     is_new = id >= @setups.size
     match @catalog.fixtures[fixture].scope {
       :shared => {
         // Only one variant of a shared fixture is up at a time.
-        if is_new {
-          @add_setup(id, @last_teardowns.get(fixture).map(step => [step].list()) else [])
-        }
-
-        shared_setups.push(@setups[id])
+        if is_new { @add_setup(id, after: @last_teardowns.get(fixture)) }
+        awaited.push(@setups[id])
       }
       // Without this wait, workers that were idle during a slow shared setup would set up the
       // per-test fixtures of every case in the plan.
-      :per_test => @add_setup(id, after: shared_setups)
+      :per_test => {
+        if awaited.size > 1 { awaited = [@add_join(awaited)] }
+        @add_setup(id, after: awaited.first())
+      }
     }
   }
 }
 
-fn Builder.add_setup(edit self, id: LifetimeId, after: [StepId]) {
+fn Builder.add_join(edit self, steps: [StepId]) -> StepId {
+  claim every id in 0..@lifetimes.size { not (old self).is_free(id) or @is_free(id) }
+
+  // allow(slow-guard): the layout's proofs rest on this check of the steps.
+  join = @steps.layout.add_join(steps)
+  @steps.subjects.push(Subject { source: :nothing, name: "", picks: [], inputs: [] })
+  join
+}
+
+fn Builder.add_setup(edit self, id: LifetimeId, after: StepId?) {
   require id == @setups.size
   claim @is_free(id)
   claim every other in 0..id { not (old self).is_free(other) or @is_free(other) }
@@ -160,12 +169,16 @@ pub spec fn Steps.keep_tests_apart(self, catalog: Catalog) -> Bool {
   }
 }
 
-// Whether every step is about an entry of the catalog, and has just the fixtures that it calls for.
+// Whether every step but a join is about an entry of the catalog, and has just the fixtures that it
+// calls for.
 pub spec fn Steps.follow(self, catalog: Catalog) -> Bool {
   @subjects.size == @layout.kinds.size and every step in 0..@subjects.size {
     match @subjects[step].source {
       :fixture(id) => @is_fixture_step(step, id, catalog)
       :test(index) => @is_test_step(step, index, catalog)
+      :nothing => @layout.kinds[step] is :join
+        and @subjects[step].picks.is_empty()
+        and @subjects[step].inputs.is_empty()
     }
   }
 }
@@ -176,7 +189,7 @@ pub spec fn Steps.is_fixture_step(self, step: Int, id: FixtureId, catalog: Catal
 
   subject = @subjects[step]
   entry = catalog.fixtures.get(id) else return false
-  @layout.kinds[step] is not :case
+  @layout.kinds[step] is :setup | :teardown(_)
     and (if @layout.kinds[step] is :teardown(setup) { subject == @subjects[setup] })
     and subject.name == entry.name
     and @layout.uses[step] == subject.inputs

@@ -129,6 +129,7 @@ pub fn Run.next(edit self) -> Next<Param, Value> {
       value = @values.swap_remove(setup) else panic("only a setup that succeeded is torn down")
       :teardown(TeardownStep { fixture: instance, value, inputs, id })
     }
+    :join => panic("the tracker passes over joins")
   }
 }
 

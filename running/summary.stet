@@ -63,7 +63,7 @@ pub fn summarize<Param: Copy + Owned, Error: Copy + Owned>(
     invariant are_results(results, cases_before(step, plan), plan, statuses, errors)
     invariant are_failures(fixture_failures, failures_before(step, plan, statuses), plan, errors)
 
-    action = action_at(plan, step)
+    action = action_at(plan, step) else continue
     if action is :test(case) {
       outcome: Outcome<Param, Error> = match status {
         :pending | :running => :unfinished
@@ -71,7 +71,7 @@ pub fn summarize<Param: Copy + Owned, Error: Copy + Owned>(
         :failed => :failed(errors[step])
         :blocked(setup) => :skipped(instance_at(plan, setup))
         :canceled => :canceled
-        :unneeded => panic("only setups and teardowns can be unneeded")
+        :unneeded => panic("a case is never unneeded")
       }
 
       results.push(CaseResult { case, outcome })
@@ -111,7 +111,7 @@ spec fn failures_before<Param: Copy + Owned>(
   statuses: [Status],
 ) -> [Int] {
   range_list(0, end).filter(
-    step => steps_of(plan).layout.kinds.get(step) is not some(:case)
+    step => steps_of(plan).layout.kinds.get(step) is some(:setup | :teardown(_))
       and statuses.get(step) is some(:failed)
   )
 }

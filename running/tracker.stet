@@ -13,7 +13,7 @@ pub type Status =
   | failed
   | blocked(StepId)  // A case that was skipped because this setup failed.
   | canceled  // A case that hadn't started when the run was canceled.
-  | unneeded  // A setup with no case left to use it, or a teardown with nothing to tear down.
+  | unneeded  // A setup with no case left to use it, a teardown with nothing to undo, or a join.
 
 pub type Turn = perform(StepId) | wait | finished
 
@@ -27,10 +27,11 @@ pub type Tracker {
   claim @layout.is_complete()
   claim every step in 0..@statuses.size { @agrees_with_schedule(step) }
 
-  // A step is only performed if all the setups that it uses succeeded.
+  // A step is only performed if all the setups that it uses succeeded, and a join never is.
   claim every step in 0..@statuses.size {
     if @was_handed_out(step) {
-      every setup in @layout.uses[step] { @statuses[setup] is :succeeded }
+      @layout.kinds[step] is not :join
+        and every setup in @layout.uses[step] { @statuses[setup] is :succeeded }
     }
   }
 
@@ -196,6 +197,7 @@ fn is_needed(step: StepId, layout: Layout, statuses: [Status]) -> Bool {
       layout.users[step].any(user => layout.kinds[user] is :case and statuses[user] is :pending)
     :case => true
     :teardown(setup) => statuses[setup] is :succeeded
+    :join => false
   }
 }
 

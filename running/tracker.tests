@@ -2,8 +2,8 @@
 // Steps 3 and 5 are the teardowns.
 fn sample() -> Tracker {
   var layout = Layout.new()
-  database = layout.add_setup([], [])
-  server = layout.add_setup([database], [])
+  database = layout.add_setup([])
+  server = layout.add_setup([database])
   _ = layout.add_case([database, server])
   _ = layout.add_teardown(server)
   _ = layout.add_case([database])

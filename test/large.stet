@@ -108,5 +108,5 @@ fn main() {
   check("many combinations", 65_536, () => wide(16, variant_count: 2))
   check("many variants", 100_000, () => wide(1, variant_count: 100_000))
   check("many needs", 1, () => wide(20_000, variant_count: 1))
-  check("many needs of both scopes", 1, () => wide_and_mixed(2_000))
+  check("many needs of both scopes", 1, () => wide_and_mixed(100_000))
 }
