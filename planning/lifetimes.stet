@@ -8,7 +8,7 @@ pub type LifetimeId = Size
 // One stretch during which a fixture is up, from a setup to its teardown.
 pub data Lifetime {
   fixture: FixtureId,
-  picks: List<Pick>,  // Its own variant, and those of all the fixtures that it depends on.
+  picks: List<Pick>,  // The variants of all the fixtures that it depends on, and last its own.
   needs: List<LifetimeId>,
   last_case: Size,
 }
@@ -53,6 +53,7 @@ fn serve(
 
   entry = catalog.tests[case.test_index]
   proof case_picks_once(case, catalog)
+  picks_by_fixture = Map.of(case.picks, pick => (pick.fixture, pick))
   for done, fixture in entry.uses {
     invariant are_right(lifetimes, catalog) and is_index(latest, lifetimes)
     invariant every at in 0..done {
@@ -60,17 +61,20 @@ fn serve(
     }
 
     needs = catalog.fixtures[fixture].needs.map(needed => latest[needed])
-    picks = picks_under(fixture, case, needs, lifetimes)
+    own = picks_by_fixture.get(fixture)
     prove every id in needs { is_subset(lifetimes[id].picks, case.picks) }
-    prove is_subset(picks, case.picks)
     if catalog.fixtures[fixture].scope is :shared and latest.get(fixture) is some(id) {
       edit lifetime = lifetimes[id]
-      if lifetime.picks == picks and lifetime.needs == needs {
+
+      // The same needs bring the same picks, so only its own can differ.
+      if lifetime.needs == needs and (own is none or lifetime.picks.last() == own) {
         lifetime.last_case = position
         continue
       }
     }
 
+    picks = all_picks(own, needs, lifetimes)
+    prove is_subset(picks, case.picks)
     latest[fixture] = lifetimes.size
     lifetimes.push(Lifetime { fixture, picks, needs, last_case: position })
   }
@@ -81,25 +85,17 @@ fn serve(
   }
 }
 
-// Returns those of the case's picks that affect this fixture.
-fn picks_under(
-  fixture: FixtureId,
-  case: Case,
-  needs: [LifetimeId],
-  lifetimes: [Lifetime],
-) -> List<Pick> {
+// Returns a fixture's own pick and those of its needs, once each and in the catalog's order.
+fn all_picks(own: Pick?, needs: [LifetimeId], lifetimes: [Lifetime]) -> List<Pick> {
   claim every id in needs {
     id < lifetimes.size and is_subset(lifetimes[id].picks, result)
   }
 
   claim every pick in result {
-    (pick.fixture == fixture and case.picks.has(pick))
-      or any id in needs { lifetimes[id].picks.has(pick) }
+    own == pick or any id in needs { lifetimes[id].picks.has(pick) }
   }
 
-  claim if case.picks.any(pick => pick.fixture == fixture) {
-    result.any(pick => pick.fixture == fixture)
-  }
+  claim if own is some(pick) { result.has(pick) }
 
   var picks = List<Pick>()
   for done, needed in needs {
@@ -114,7 +110,7 @@ fn picks_under(
     picks.extend(lifetimes[needed].picks)
   }
 
-  if case.picks.first_where(pick => pick.fixture == fixture) is some(own) { picks.push(own) }
+  if own is some(pick) { picks.push(pick) }
   picks.sort_by(pick => pick.fixture)
   picks.dedup()
   picks
