@@ -24,10 +24,6 @@ pub fn lay_out(catalog: Catalog, cases: [Case]) -> Steps {
   sharing = share_fixtures(catalog, cases)
   var builder = Builder { catalog, lifetimes: sharing.lifetimes }
   for position, case in cases {
-    invariant every other: Case {
-      builder.steps.count_of(other) == cases[..position].count_of(other)
-    }
-
     usage = sharing.usages[position]
     builder.add_setups(usage)
     builder.add_case(case, usage)

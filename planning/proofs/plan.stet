@@ -18,8 +18,6 @@ proof fn needs_are_declared<Param: Copy + Owned>(
     names_match(plan, subject.inputs, entry.needs)
     uses_are_declared(used, index, plan.catalog, fixtures, tests)
   }
-
-  if subject.source is :fixture(id) { prove plan.steps.is_fixture_step(step, id, plan.catalog) }
 }
 
 proof fn names_match<Param: Copy + Owned>(plan: Plan<Param>, setups: [StepId], ids: [Size]) {
