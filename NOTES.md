@@ -2,7 +2,9 @@
 
 ## Open questions
 - **Is a fixture still set up once every test that needs it has been skipped?** SPEC.md says that a failed setup "skips only the work that depends on it". Here a setup counts as work for its tests, so it's left out when none of them can run, even if it doesn't itself depend on the fixture that failed. No test is lost by that.
-- **May two variants of one shared fixture be up at once?** SPEC.md doesn't say. Here they may not, since an instrument can't hold two calibrations, and that's why the order of tests affects the cost. A variant may be set up again later in a run, and each of those setups has its own teardown.
+- **May two variants of one shared fixture be up at once?** SPEC.md doesn't say. Here they may not, since an instrument can't hold two calibrations, and that's why the order of tests affects the cost. A variant may be set up again later in a run, and each of those setups has its own teardown. A teardown that fails counts as done here too, so the next variant is set up on whatever it left. The alternative is to skip that variant's tests.
+- **Should a run always notice a step from another run?** Here it only checks the step's number and kind, which two runs of one plan have in common. If bench B's passed test is reported to bench A, A tears down its fixtures while its own test is still running, and calls that a success. The alternative is a random id for each run, so that the report panics. But every importer would then have to grant the package `Random`, or pass ids of its own, and the panic would leave fixtures up.
+- **Should a fixture's value be able to hold an open file or a connection?** SPEC.md leaves the type to the user. Here one that has a cleanup doesn't compile, because steps share values through `Frozen`, so the user keeps it in a table. The alternative is a different interface, in which the run lends its values and the teardown is given its own to keep.
 
 ## Rules that must always hold
 1. Everything that was successfully set up is torn down exactly once, through failures and cancellation, and nothing else is torn down.
@@ -26,6 +28,6 @@
 - A teardown that fails isn't tried again. It counts as done, so the fixtures under it are still torn down, and the fixture's next variant is still set up.
 - A setup that fails gets no teardown, so it has to undo its own partial work. If the plan sets that fixture up again for other tests, it's tried again then.
 - A cancellation doesn't recall the steps that are out. Their reports count as usual, and a test that had already been skipped keeps its reason.
+- Skipped and canceled steps keep their place in the order. So a teardown may wait for a step that's out and doesn't use its fixture, if a test that was left out would have waited for it.
 - A step gets the values of the fixtures in its own `needs`, and not of those under them. It gets the parameters of both.
-- A step has to be reported to the run that it came from. Giving it to another is the caller's bug, which panics at the report unless that run has a step of the same number and kind out. If it has, the report is taken as that step's.
 - A run is a success once it has finished with every test passed and no setup or teardown failed. So a cancellation that cost no test doesn't spoil it, and a run with no tests is a success.

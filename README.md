@@ -76,6 +76,8 @@ A fixture is `:per_test` unless you make it `:shared`, and costs 1 unless you sa
 
 Only one variant of a shared fixture is up at a time, so the order of the cases matters. The fixture that costs most to switch, counting the shared ones that depend on it, goes through its variants once. Within each of those, the same is done for the next costliest, starting from the variant that it already has. Cases that tie stay in the order declared. That's repeatable, but may miss the cheapest order.
 
+A plan's size grows with the fixtures that each case depends on, directly or not, and with the parameters that each step lists. `max_cases` limits neither: 10,000 tests on a chain of 1,000 fixtures take about 1 GB. If the declarations aren't your own, plan them in `tasks.isolated` with a memory limit.
+
 ## Running
 | Call | What it does |
 |-|-|
@@ -88,7 +90,8 @@ Only one variant of a shared fixture is up at a time, so the order of the cases 
 
 - **Keep going until `:finished`,** even after `cancel`, since that's how the teardowns reach you. Report a step that you interrupted as failed. If a step may panic, perform it in `tasks.isolated`, so that you can still report it.
 - **To run steps at the same time,** take several before you report them. On `:wait`, ask again after the next report. Tests that are out together may share a fixture, so take one step at a time if they mustn't. tests/workers.tests shows a pool of tasks.
-- **Values are shared and read-only,** and needn't be copyable. For a resource that steps change or use up, keep it in a table of your own, and make its key the value.
+- **Values are shared and read-only,** and needn't be copyable. They can't hold anything that has a cleanup, such as an open file or a connection. Keep that, or any resource that steps change or use up, in a table of your own, and make its key the value.
+- **Report each step to the run that it came from.** Two runs of one plan can't tell each other's steps apart, so a mix-up can give a wrong summary, or a teardown while a test is still running.
 
 ## What's proved
 Of `Plan.new`, for any declarations:
@@ -120,7 +123,9 @@ proved.stet joins the two, for a caller that holds any number of steps at once.
 - That planning comes back with a plan or a refusal, and that `max_cases` refuses no more and no less than it should.
 - The order that grouping chooses, and that it's repeatable, though the compiler does see to it that planning can't read a clock or anything else outside.
 - That a shared fixture is reused, that its variants never overlap, and just when each fixture is set up and torn down.
+- That `next` doesn't say to wait while a step is ready.
+- How planning's time and memory grow.
 - `plan.actions()`, `plan.cost()`, `param`, and how things print.
 - That code which drops a step, reports one twice or copies a run doesn't compile. test/misuse.sh gives such code to the compiler.
 
-Besides examples, random suites are run with random overlaps, failures and cancellations, and audited against a separate model. test/large.stet plans and runs suites of up to 200,000 cases or 100,000 fixtures, each in a few seconds at most.
+Besides examples, random suites are run with random overlaps, failures and cancellations, and audited against a separate model. test/large.stet plans and runs suites of up to 200,000 cases or 100,000 fixtures, each in a few seconds at most. test/parameters.stet checks that parameters add little to planning's time.

@@ -23,7 +23,8 @@ pub type Plan<Param: Copy + Owned> {
   claim every case: Case { @steps.count_of(case) == Int(is_case(case, @catalog)) }
 
 // Checks the declarations, expands their variants and orders the cases.
-// Variants multiply, so pass `max_cases` if the declarations aren't your own.
+// Variants multiply, and `max_cases` refuses a plan in which they make too many cases. It doesn't
+// limit the size of each case, so it isn't a limit on memory.
 pub fn Plan.new(
   fixtures: [Fixture<Param>],
   tests: [Test],

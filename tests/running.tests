@@ -1,6 +1,6 @@
 import fixtures { Fixture, Inputs, Next, Plan, Run, Test }
 
-// It can't be copied, as a real connection can't.
+// A value needn't be copyable.
 unique type Handle { label: Text }
 
 type SampleRun = Run<Int, Handle, Text>
