@@ -17,11 +17,19 @@ pub data Fixture<Param: Copy + Owned> {
   variants: List<Param> = [],  // With none, the fixture takes no parameter.
   cost: Cost = 1,
   scope: Scope = :per_test,
+  limit: Int? = none,  // The most users that it can have at once.
 }
 
-pub data Test { name: Text, needs: List<Text> = [] }
+// `alone` and `spoils` name shared fixtures that the test depends on, directly or not.
+pub data Test {
+  name: Text,
+  needs: List<Text> = [],
+  alone: List<Text> = [],   // These have no other user while one of its cases is a user.
+  spoils: List<Text> = [],  // It has these alone too, and no case uses the same setup after it.
+}
 
-// In a cycle, each fixture needs the next, and the last needs the first.
+// In a cycle, each fixture needs the next, and the last needs the first. A fixture is exclusive to
+// a test that has it alone or spoils it.
 pub type Refusal =
   | duplicate_fixture(Text)
   | duplicate_test(Text)
@@ -29,8 +37,12 @@ pub type Refusal =
   | cycle(List<Text>)
   | shared_needs_per_test(Need)
   | too_many_cases(Overflow)
+  | limit_below_one(Text)
+  | exclusive_missing(Need)
+  | exclusive_per_test(Need)
+  | exclusive_unused(Need)
 
-// `user` is the test or the fixture that needs `fixture`.
+// `user` is the test or the fixture that names `fixture`.
 pub data Need { user: Text, fixture: Text }
 
 // Expanding this test's variants would take the plan past `max_cases`.
@@ -45,8 +57,16 @@ Refusal is Shown {
       :cycle(names) => "fixtures need each other: {(names + names.first_items(1)).join(" -> ")}"
       :shared_needs_per_test(need) => "{need.user} is shared, but needs per-test {need.fixture}"
       :too_many_cases(over) => "{over.test_name} takes the plan past max_cases, {over.max_cases}"
+      :limit_below_one(name) => "{name} has a limit below 1"
+      :exclusive_missing(need) => not_exclusive(need, "no fixture has that name")
+      :exclusive_per_test(need) => not_exclusive(need, "that fixture is per-test")
+      :exclusive_unused(need) => not_exclusive(need, "it doesn't depend on that fixture")
     }
   }
+}
+
+fn not_exclusive(need: Need, reason: Str) -> Text {
+  "{need.user} can't spoil {need.fixture} or have it alone, as {reason}"
 }
 
 // A fixture is known by its position in a catalog.
@@ -59,10 +79,17 @@ pub data FixtureEntry {
   variant_count: Size,
   cost: Cost,
   scope: Scope,
+  limit: Int?,
 }
 
 // `uses` has the fixtures that the test needs, directly or through others, in the catalog's order.
-pub data TestEntry { name: Text, needs: List<FixtureId>, uses: List<FixtureId> }
+pub data TestEntry {
+  name: Text,
+  needs: List<FixtureId>,
+  uses: List<FixtureId>,
+  alone: List<FixtureId>,
+  spoils: List<FixtureId>,
+}
 
 // The fixtures are in an order that they can be set up in, with the shared ones first.
 pub type Catalog { pub readonly fixtures: List<FixtureEntry>, pub readonly tests: List<TestEntry> }
@@ -96,9 +123,13 @@ pub fn Catalog.new<Param: Copy + Owned>(fixtures: [Fixture<Param>], tests: [Test
     variant_count: fixtures[position].variants.size,
     cost: fixtures[position].cost,
     scope: fixtures[position].scope,
+    limit: fixtures[position].limit,
   })
 
-  Catalog { tests: test_entries(tests, entries, positions, ids), fixtures: entries }
+  catalog = Catalog { tests: test_entries(tests, entries, positions, ids), fixtures: entries }
+  check_limits(fixtures)
+  check_exclusives(catalog, fixtures, tests, positions)
+  catalog
 }
 
 fn positions_by_name<Param: Copy + Owned>(fixtures: [Fixture<Param>]) -> Map<Text, Size> {
@@ -251,10 +282,43 @@ fn test_entries(
     if not names.add(declared.name) { fail Refusal.duplicate_test(declared.name) }
     needs = resolve(declared.name, declared.needs, positions).map(position => ids[position])
     uses = dependencies.reachable(needs, edit is_marked).sorted()
-    entries.push(TestEntry { name: declared.name, needs, uses })
+    alone = named_among(uses, declared.alone, fixtures)
+    spoils = named_among(uses, declared.spoils, fixtures)
+    entries.push(TestEntry { name: declared.name, needs, uses, alone, spoils })
   }
 
   entries
+}
+
+fn named_among(ids: [FixtureId], names: [Text], fixtures: [FixtureEntry]) -> List<FixtureId> {
+  if names.is_empty() { return [] }
+  wanted = Set.of(names)
+  ids.filter(id => wanted.has(fixtures[id].name))
+}
+
+fn check_limits<Param: Copy + Owned>(fixtures: [Fixture<Param>]) {
+  for fixture in fixtures {
+    if fixture.limit is some(limit) and limit < 1 { fail Refusal.limit_below_one(fixture.name) }
+  }
+}
+
+// A test can only spoil, or have alone, a shared fixture that it depends on.
+fn check_exclusives<Param: Copy + Owned>(
+  catalog: Catalog,
+  fixtures: [Fixture<Param>],
+  tests: [Test],
+  positions: Map<Text, Size>,
+) {
+  for at, declared in tests {
+    if declared.alone.is_empty() and declared.spoils.is_empty() { continue }
+    used = Set.of(catalog.tests[at].uses.map(id => catalog.fixtures[id].name))
+    for name in declared.alone + declared.spoils {
+      need = Need { user: declared.name, fixture: name }
+      position = positions.get(name) else fail Refusal.exclusive_missing(need)
+      if fixtures[position].scope is :per_test { fail Refusal.exclusive_per_test(need) }
+      if not used.has(name) { fail Refusal.exclusive_unused(need) }
+    }
+  }
 }
 
 // Whether the catalog has these declarations and no others, each with just the needs it listed.

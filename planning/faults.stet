@@ -1,7 +1,7 @@
 // What's wrong with a set of declarations, in the words of SPEC.md. Only claims use this, and it
 // shares no code with the checks that they're about.
 
-import ./catalog { Fixture, Refusal, Test }
+import ./catalog { Fixture, Need, Refusal, Test }
 
 // Whether the declarations really have the fault that a refusal names.
 pub spec fn is_fault<Param: Copy + Owned>(
@@ -24,6 +24,42 @@ pub spec fn is_fault<Param: Copy + Owned>(
       user.name == need.user and user.scope is :shared and user.needs.has(need.fixture)
     }) and any needed in fixtures { needed.name == need.fixture and needed.scope is :per_test }
     :too_many_cases(_) => false  // That's the caller's limit, and no fault of the declarations.
+    :limit_below_one(name) => any fixture in fixtures {
+      fixture.name == name and fixture.limit is some(limit) and limit < 1
+    }
+    :exclusive_missing(need) => not is_declared(need.fixture, fixtures)
+      and any user in tests { wants_to_itself(user, need) }
+    :exclusive_per_test(need) => (any user in tests { wants_to_itself(user, need) })
+      and any named in fixtures { named.name == need.fixture and named.scope is :per_test }
+    :exclusive_unused(need) => any user in tests {
+      wants_to_itself(user, need) and not depends_on(user, need.fixture, fixtures)
+    }
+  }
+}
+
+pub spec fn wants_to_itself(user: Test, need: Need) -> Bool {
+  user.name == need.user and (user.alone.has(need.fixture) or user.spoils.has(need.fixture))
+}
+
+// A test depends on a fixture if no set of fixtures without that one is enough for it.
+pub spec fn depends_on<Param: Copy + Owned>(
+  user: Test,
+  name: Text,
+  fixtures: [Fixture<Param>],
+) -> Bool {
+  every names: List<Text> { not is_enough(names, user, fixtures) or names.has(name) }
+}
+
+// Whether `names` has what a test needs, and what each of its own members needs.
+pub spec fn is_enough<Param: Copy + Owned>(
+  names: [Text],
+  user: Test,
+  fixtures: [Fixture<Param>],
+) -> Bool {
+  (every name in user.needs { names.has(name) }) and every fixture in fixtures {
+    if names.has(fixture.name) {
+      every name in fixture.needs { names.has(name) }
+    }
   }
 }
 

@@ -1,4 +1,4 @@
-import fixtures { Overflow, Plan }
+import fixtures { Fixture, Need, Overflow, Plan, Refusal, Test }
 import random
 import ./suites { random_suite }
 
@@ -41,4 +41,44 @@ test "max_cases refuses just the plans with more cases, and names the test that 
   }
 
   expect Plan<Int>.new(suite.declared, suite.tests, max_cases: Size(total)) succeeds
+}
+
+fn plan_naming(names: [Text], is_spoiled: Bool) -> Plan<Int> {
+  declared: List<Fixture<Int>> = [
+    Fixture { name: "db", scope: :shared },
+    Fixture { name: "tx", needs: ["db"] },
+    Fixture { name: "cache", scope: :shared },
+    Fixture { name: "folder" },
+  ]
+
+  var user = Test { name: "t", needs: ["tx"] }
+  if is_spoiled { user.spoils = names } else { user.alone = names }
+  Plan<Int>.new(declared, [user])
+}
+
+test "a test can only spoil, or have alone, a shared fixture that it depends on" {
+  is_spoiled = each(false, true)
+  expect plan_naming(["db"], is_spoiled).actions()
+    == plan_naming(["db", "db"], is_spoiled).actions()
+
+  user = "t"
+  expect plan_naming(["tx"], is_spoiled) fails :exclusive_per_test(Need { user, fixture: "tx" })
+  expect plan_naming(["cache"], is_spoiled) fails :exclusive_unused(Need { user, fixture: "cache" })
+  expect plan_naming(["dbb"], is_spoiled) fails :exclusive_missing(Need { user, fixture: "dbb" })
+  expect plan_naming(["db", "folder"], is_spoiled) fails :exclusive_per_test(_)
+}
+
+test "such a refusal names the test and the fixture, and says which fault it is" {
+  need = Need { user: "wipe", fixture: "db" }
+  start = "wipe can't spoil db or have it alone, as"
+  expect "{Refusal.exclusive_missing(need)}" == "{start} no fixture has that name"
+  expect "{Refusal.exclusive_per_test(need)}" == "{start} that fixture is per-test"
+  expect "{Refusal.exclusive_unused(need)}" == "{start} it doesn't depend on that fixture"
+}
+
+test "a limit below 1 is refused, even if no test needs the fixture" {
+  low = Fixture<Int> { name: "scope", limit: each(0, -1, Int.min_value()) }
+  expect Plan<Int>.new([low], []) fails :limit_below_one("scope")
+  expect Plan<Int>.new([Fixture { ..low, limit: each(1, Int.max_value()) }], []) succeeds
+  expect "{Refusal.limit_below_one("scope")}" == "scope has a limit below 1"
 }
