@@ -19,8 +19,9 @@ pub data Usage { needs: List<LifetimeId>, uses: List<LifetimeId> }
 // The lifetimes are in the order that they begin, and there's a usage for each case.
 pub data Sharing { lifetimes: List<Lifetime> = [], usages: List<Usage> = [] }
 
-// A case reuses a shared fixture's latest lifetime if that has the right variants, and the fixtures
-// under it haven't been replaced since. Earlier lifetimes are never reused, so none overlap.
+// A case reuses a shared fixture's latest lifetime if that has the right variants and isn't
+// spoiled, and the fixtures under it haven't been replaced since. Earlier lifetimes are never
+// reused, so none overlap.
 pub fn share_fixtures(catalog: Catalog, cases: [Case]) -> Sharing {
   proved require every case in cases { is_case(case, catalog) }
   claim are_right(result.lifetimes, catalog) and result.usages.size == cases.size
@@ -33,6 +34,7 @@ pub fn share_fixtures(catalog: Catalog, cases: [Case]) -> Sharing {
     invariant are_right(sharing.lifetimes, catalog) and sharing.usages.size == position
 
     sharing.usages.push(serve(case, position, catalog, edit sharing.lifetimes, edit latest))
+    for spoiled in catalog.tests[case.test_index].spoils { _ = latest.swap_remove(spoiled) }
   }
 
   sharing
