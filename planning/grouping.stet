@@ -1,16 +1,21 @@
-// Orders the cases so that costly shared fixtures seldom change variant. It's a heuristic, and may
+// Orders the cases so that costly shared fixtures are seldom replaced. It's a heuristic, and may
 // miss the cheapest order.
 
 import ./cases { Case, Pick }
-import ./catalog { Catalog, FixtureId }
+import ./catalog { Catalog, FixtureId, TestEntry }
 import ./dependencies { Dependencies }
 
-// Cases that are all waiting for one shared fixture to switch to another variant.
-type Batch { switch: Pick, cases: List<Case> }
+// Why a shared fixture has to be replaced: a case needs another variant of it, or spoils it.
+type Change = switch(Pick) | spoil(FixtureId)
+
+// Cases that are all waiting for their turn to make one change.
+type Batch { change: Change, cases: List<Case> }
 
 type Grouping {
   catalog: read Catalog,
   switch_costs: List<i128>,
+  tiebreaks: List<Size>,
+  spoils: List<List<FixtureId>>,  // For each test, the spoils that add to the cost.
   current: List<Size>,  // The variant that each shared fixture had last, or will start with.
   ordered: List<Case> = [],
   batches: List<Batch> = [],  // A stack, with the batch that runs next on top.
@@ -19,7 +24,8 @@ type Grouping {
 // The cases that fit the current variants go first. The rest are batched by the costliest switch
 // that each needs, and the batches are ordered in the same way, one after another and cheapest
 // switch first. So the costliest fixture goes through its variants just once, and cheaper ones keep
-// their variants when it switches. Ties stay in the order given.
+// their variants when it switches. A spoil counts as a switch that comes before that fixture's
+// others. Ties stay in the order given.
 pub fn group(catalog: Catalog, take cases: List<Case>) -> List<Case> {
   // No case is lost, repeated or made up.
   claim every case: Case { result.count_of(case) == cases.count_of(case) }
@@ -28,35 +34,37 @@ pub fn group(catalog: Catalog, take cases: List<Case>) -> List<Case> {
   var grouping = Grouping {
     catalog,
     switch_costs: switch_costs(catalog),
+    tiebreaks: tiebreaks(catalog),
+    spoils: catalog.tests.map(entry => lowest_spoils(entry, catalog)),
     current: List.filled(catalog.fixtures.size, Size(0)),
   }
 
-  grouping.place(cases)
+  grouping.place(cases, after: none)
   while grouping.batches.pop() is some(batch) {
     invariant every case: Case { grouping.count_of(case) == given.count_of(case) }
 
-    grouping.current[batch.switch.fixture] = batch.switch.variant
-    grouping.place(take batch.cases)
+    if batch.change is :switch(pick) { grouping.current[pick.fixture] = pick.variant }
+    grouping.place(take batch.cases, after: batch.change)
   }
 
   take grouping.ordered
 }
 
-// Adds each case to the order if it needs no switch, and otherwise to a new batch.
-fn Grouping.place(edit self, take cases: List<Case>) {
+// Adds each case to the order if it needs no further change, and otherwise to a new batch.
+fn Grouping.place(edit self, take cases: List<Case>, after: Change?) {
   claim every case: Case {
     @count_of(case) == (old self).count_of(case) + cases.count_of(case)
   }
 
-  var waiting = Map<Pick, List<Case>>()
+  var waiting = Map<Change, List<Case>>()
   for done, case in take cases {
     invariant every other: Case {
       @ordered.count_of(other) + waiting.values().sum(held => held.count_of(other))
         == (old @ordered).count_of(other) + (old cases)[..done].count_of(other)
     }
 
-    if @costliest_switch(case) is some(switch) {
-      waiting.get_or_insert(switch, []).push(case)
+    if @costliest_change(case, after) is some(change) {
+      waiting.get_or_insert(change, []).push(case)
     } else {
       @ordered.push(case)
     }
@@ -64,15 +72,28 @@ fn Grouping.place(edit self, take cases: List<Case>) {
 
   spec all_waiting = waiting.values()
   var batches = List<Batch>()
-  for switch, held in take waiting { batches.push(Batch { switch, cases: held }) }
+  for change, held in take waiting { batches.push(Batch { change, cases: held }) }
   prove batches.map(batch => batch.cases) == all_waiting
   prove every case: Case {
     count_in(batches, case) == all_waiting.sum(held => held.count_of(case))
   }
 
-  batches.sort_by(batch => (@rank(batch.switch.fixture), batch.switch.variant))
+  batches.sort_by(batch => @weight(batch.change))
   batches.reverse()
   @batches.append(batches)
+}
+
+// A case's batch has already taken the spoils that weigh as much as `after` into account.
+fn Grouping.costliest_change(self, case: Case, after: Change?) -> Change? {
+  var costliest = @costliest_switch(case).map(pick => Change.switch(pick))
+  for fixture in @spoils[case.test_index] {
+    weight = @weight(:spoil(fixture))
+    if after is some(made) and weight >= @weight(made) { continue }
+    if costliest is some(other) and weight < @weight(other) { continue }
+    costliest = :spoil(fixture)
+  }
+
+  costliest
 }
 
 fn Grouping.costliest_switch(self, case: Case) -> Pick? {
@@ -83,15 +104,57 @@ fn Grouping.costliest_switch(self, case: Case) -> Pick? {
   switches.max_by(pick => @rank(pick.fixture))
 }
 
-// A higher rank is switched less often. No two tie, and a fixture outranks those that depend on it.
-fn Grouping.rank(self, fixture: FixtureId) -> (i128, Int) { (@switch_costs[fixture], -fixture) }
+fn Grouping.weight(self, change: Change) -> (Rank, Int) {
+  match change {
+    :spoil(fixture) => (@rank(fixture), -1)
+    :switch(pick) => (@rank(pick.fixture), pick.variant)
+  }
+}
+
+// A higher rank is replaced less often. No two tie, and a fixture that's switched outranks those
+// that depend on it.
+type Rank = (i128, Size, Int)
+
+fn Grouping.rank(self, fixture: FixtureId) -> Rank {
+  (@switch_costs[fixture], @tiebreaks[fixture], -fixture)
+}
+
+// Of fixtures that cost the same, those that are only spoiled rank lowest, in the order of the
+// first tests to spoil them. That keeps those tests in the order declared.
+fn tiebreaks(catalog: Catalog) -> List<Size> {
+  var firsts = List.filled(catalog.fixtures.size, Size(catalog.tests.size))
+  for index, entry in reverse catalog.tests {
+    for id in entry.spoils {
+      if catalog.fixtures[id].variant_count < 2 { firsts[id] = index }
+    }
+  }
+
+  firsts
+}
+
+// Leaves out the spoiled fixtures that stand on another, since they're replaced anyway.
+fn lowest_spoils(entry: TestEntry, catalog: Catalog) -> List<FixtureId> {
+  if entry.spoils.size < 2 { return entry.spoils }
+
+  spoiled = Set.of(entry.spoils)
+  var above = Set<FixtureId>()
+  for id in entry.uses {
+    if catalog.fixtures[id].needs.any(needed => spoiled.has(needed) or above.has(needed)) {
+      above.add(id)
+    }
+  }
+
+  entry.spoils.filter(id => not above.has(id))
+}
 
 // Switching a fixture also replaces the shared fixtures above it, so it costs as much as all of
-// those that some test uses. A fixture that's never switched gets 0.
+// those that some test uses. A fixture that's never switched or spoiled gets 0.
 fn switch_costs(catalog: Catalog) -> List<i128> {
   var is_kept = List.filled(catalog.fixtures.size, false)
+  var is_changed = catalog.fixtures.map(fixture => fixture.variant_count > 1)
   for entry in catalog.tests {
     for id in entry.uses { is_kept[id] = catalog.fixtures[id].scope is :shared }
+    for id in entry.spoils { is_changed[id] = true }
   }
 
   var users = List.filled(catalog.fixtures.size, List<FixtureId>())
@@ -103,8 +166,8 @@ fn switch_costs(catalog: Catalog) -> List<i128> {
   dependents = Dependencies.new(users)
   var costs = List.filled(catalog.fixtures.size, i128(0))
   var is_marked = List.filled(catalog.fixtures.size, false)
-  for id, fixture in catalog.fixtures {
-    if not is_kept[id] or fixture.variant_count < 2 { continue }
+  for id in 0..catalog.fixtures.size {
+    if not is_kept[id] or not is_changed[id] { continue }
     for replaced in dependents.reachable([id], edit is_marked) {
       costs[id] += catalog.fixtures[replaced].cost
     }

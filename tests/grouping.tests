@@ -91,6 +91,49 @@ test "with every combination in use, each case after the first costs one setup" 
   expect setup_count(plan, costliest.name) == costliest.variants.size
 }
 
+fn spoiling(name: Str, spoils: [Text]) -> Test { Test { name, needs: spoils, spoils } }
+
+test "a case that spoils the costliest fixture is the last on each of its variants" {
+  tests = [spoiling("wipe", ["db"]), Test { name: "page", needs: ["db", "browser"] }]
+  plan = Plan<Int>.new([two_variants("db", 50), two_variants("browser", 5)], tests)
+  expect case_order(plan) == [
+    "page[db=0, browser=0]",
+    "page[db=0, browser=1]",
+    "wipe[db=0]",
+    "page[db=1, browser=1]",
+    "page[db=1, browser=0]",
+    "wipe[db=1]",
+  ]
+
+  expect setup_count(plan, "db") == 2 and plan.cost() == 115
+}
+
+test "a cheap spoil doesn't make a costlier fixture switch again" {
+  declared = [two_variants("browser", 50), Fixture<Int> { name: "db", cost: 5, scope: :shared }]
+  needs: List<Text> = ["browser", "db"]
+  tests = [Test { name: "wipe", needs, spoils: ["db"] }, Test { name: "page", needs }]
+  expect case_order(Plan<Int>.new(declared, tests))
+    == ["page[browser=0]", "wipe[browser=0]", "page[browser=1]", "wipe[browser=1]"]
+}
+
+const spoilable: List<Fixture<Int>> = [
+  Fixture { name: "db", cost: 50, scope: :shared },
+  Fixture { name: "seed", needs: ["db"], scope: :shared },
+  Fixture { name: "cache", scope: :shared },
+  Fixture { name: "queue", scope: :shared },
+]
+
+test "cheaper spoils come first, also among the cases that share a costlier one" {
+  tests = [spoiling("t", ["cache", "db"]), spoiling("u", ["db"]), spoiling("v", ["cache"])]
+  expect case_order(Plan<Int>.new(spoilable, tests)) == ["v", "u", "t"]
+}
+
+test "spoils that cost the same stay in the order declared" {
+  (first, second) = each(("cache", "queue"), ("queue", "cache"), ("db seed", "db"))
+  tests = [spoiling("t", first.words().map(word => "{word}")), spoiling("u", [second])]
+  expect case_order(Plan<Int>.new(spoilable, tests)) == ["t", "u"]
+}
+
 fn shared_in_use(suite: Suite) -> List<Fixture<Int>> {
   suite.declared.filter(fixture => {
     fixture.scope is :shared

@@ -26,3 +26,14 @@ test "the fixtures under a spoiled one stay up" {
       + "set up seed, test purge, tear down seed, tear down db"
   expect plan.cost() == 90
 }
+
+test "a test that spoils a fixture comes after those that only use it" {
+  plan = Plan<Int>.new(seeded, [spoiler("wipe", "db"), reader("list"), reader("search")])
+  expect listing(plan)
+    == "set up db, set up seed, test list, test search, test wipe, tear down seed, tear down db"
+  expect plan.cost() == 70
+
+  (name, cost) = each(("db", 140), ("seed", 90))
+  tests = [spoiler("wipe", name), reader("list"), reader("search"), spoiler("purge", name)]
+  expect Plan<Int>.new(seeded, tests).cost() == cost
+}
