@@ -132,6 +132,21 @@ pub fn Catalog.new<Param: Copy + Owned>(fixtures: [Fixture<Param>], tests: [Test
   catalog
 }
 
+// The fixtures that users may have to take turns on.
+pub fn Catalog.contested(self) -> Set<FixtureId> {
+  var contested = Set<FixtureId>()
+  for id, entry in @fixtures {
+    if entry.limit is not none { contested.add(id) }
+  }
+
+  for entry in @tests {
+    contested.extend(entry.alone)
+    contested.extend(entry.spoils)
+  }
+
+  contested
+}
+
 fn positions_by_name<Param: Copy + Owned>(fixtures: [Fixture<Param>]) -> Map<Text, Size> {
   claim if fails refusal {
     refusal is :duplicate_fixture(_) and is_fault(refusal, fixtures, [])

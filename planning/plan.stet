@@ -8,11 +8,14 @@ import ./faults { fixture_needs, is_fault }
 import ./grouping { group }
 import ./instance { Action, Choice, Instance }
 import ./layout { Layout, StepId }
+import ./roster { Roster }
 import ./steps { Steps, lay_out }
+import ./users { find_users }
 
 pub type Plan<Param: Copy + Owned> {
   choices: List<List<Choice<Param>>>,  // The variants of each fixture in the catalog.
   steps: Steps,
+  roster: Roster,
   catalog: ProofOnly<Catalog>,
 }
   claim @steps.follow(@catalog) and @steps.keep_tests_apart(@catalog)
@@ -48,7 +51,8 @@ pub fn Plan.new(
     fixtures[entry.position].variants.map(param => Choice { fixture: entry.name, param })
   })
 
-  plan = Plan { choices, steps: lay_out(catalog, cases), catalog: proof_only(catalog) }
+  steps = lay_out(catalog, cases)
+  plan = Plan { choices, roster: find_users(catalog, steps), steps, catalog: proof_only(catalog) }
   prove every step in 0..plan.steps.subjects.size {
     has_declared_needs(plan, step, fixtures, tests)
   } by {
@@ -75,6 +79,8 @@ pub fn Plan.cost(self) -> i128 { @steps.cost }
 // The rest is for a run. These aren't methods, since those would be exported along with Plan.
 
 pub fn layout_of<Param: Copy + Owned>(plan: Plan<Param>) -> Layout { plan.steps.layout }
+
+pub fn roster_of<Param: Copy + Owned>(plan: Plan<Param>) -> Roster { plan.roster }
 
 pub fn action_at<Param: Copy + Owned>(plan: Plan<Param>, step: StepId) -> Action<Param>? {
   match plan.steps.layout.kinds[step] {

@@ -15,20 +15,24 @@ pub type Source = fixture(FixtureId) | test(Size) | nothing
 pub data Steps { layout: Layout = Layout.new(), subjects: List<Subject> = [], cost: i128 = 0 }
 
 // Each fixture is set up just before the first case that uses it, and torn down just after the
-// last.
+// last. If any fixture is contested, there's a join just before a case's per-test setups and
+// another just after its per-test teardowns. A run begins and ends the case's turn at those.
 pub fn lay_out(catalog: Catalog, cases: [Case]) -> Steps {
   proved require every case in cases { is_case(case, catalog) }
   claim result.follow(catalog) and result.keep_tests_apart(catalog)
   claim every case: Case { result.count_of(case) == cases.count_of(case) }
 
   sharing = share_fixtures(catalog, cases)
+  has_turns = not catalog.contested().is_empty()
   var builder = Builder { catalog, lifetimes: sharing.lifetimes }
   for position, case in cases {
     usage = sharing.usages[position]
-    builder.add_setups(usage)
+    builder.add_setups(usage, has_turns)
     builder.add_case(case, usage)
+    last_of_turn = if has_turns { builder.first_per_test(usage) } else { none }
     for id in reverse usage.uses.sorted() {
       if sharing.lifetimes[id].last_case == position { builder.add_teardown(id) }
+      if id == last_of_turn { builder.join_since(builder.setups[id]) }
     }
   }
 
@@ -57,10 +61,11 @@ type Builder {
   }
 
 // Begins those of a case's lifetimes that are new.
-fn Builder.add_setups(edit self, usage: Usage) {
+fn Builder.add_setups(edit self, usage: Usage, has_turns: Bool) {
   claim every id in usage.uses { @is_free(id) }
 
   var awaited = List<StepId>()  // The case's shared setups, or a join of them.
+  var must_join = has_turns
   for id in usage.uses {
     fixture = @lifetimes[id].fixture
     is_new = id >= @setups.size
@@ -73,11 +78,21 @@ fn Builder.add_setups(edit self, usage: Usage) {
       // Without this wait, workers that were idle during a slow shared setup would set up the
       // per-test fixtures of every case in the plan.
       :per_test => {
-        if awaited.size > 1 { awaited = [@add_join(awaited)] }
+        if must_join or awaited.size > 1 { awaited = [@add_join(awaited)] }
+        must_join = false
         @add_setup(id, after: awaited.first())
       }
     }
   }
+}
+
+fn Builder.first_per_test(self, usage: Usage) -> LifetimeId? {
+  usage.uses.first_where(id => @catalog.fixtures[@lifetimes[id].fixture].scope is :per_test)
+}
+
+// Adds a join of this step and all those after it.
+fn Builder.join_since(edit self, first: StepId) {
+  _ = @add_join(List.filled_by(@steps.subjects.size - first, offset => StepId(first + offset)))
 }
 
 fn Builder.add_join(edit self, steps: [StepId]) -> StepId {

@@ -1,0 +1,95 @@
+// Which of a plan's steps have to take turns, and on what.
+
+import ./layout { Layout, StepId }
+
+// Each is known by its position in a roster.
+pub type ResourceId = Size
+pub type DemandId = Size
+pub type UserId = Size
+
+// One setup of a shared fixture, or all the setups of a per-test one.
+pub data Resource {
+  limit: Int?,
+  last_case: StepId = 0,  // The first step of the last case to use it.
+}
+
+// A case that spoils a fixture goes `last`: it has it alone, once its other cases are over.
+pub type Access = together | alone | last
+
+// A user gets all that it demands at once, so two users never each hold what the other waits for.
+pub type Demand = Map<ResourceId, Access>
+
+// The demand of a step that needs no turn.
+pub const no_demand: DemandId = 0
+
+// A case, or a shared fixture's setup or teardown. That's a single step, unless it's a case with
+// per-test fixtures, whose steps run from one join to another.
+pub data User { first: StepId, last: StepId, case: StepId?, demand: DemandId }
+
+// Only contested fixtures and their users are listed, so most plans have none.
+pub data Roster {
+  resources: List<Resource> = [],
+  demands: List<Demand> = [Demand()],  // Users that demand the same have the same one.
+  users: List<User> = [],
+  by_step: Map<StepId, UserId> = Map(),
+}
+
+// Whether every id is in range, and every user can get a turn once those before it are over.
+pub fn Roster.is_sound(self) -> Bool {
+  @demands.size > 0
+    and @demands[no_demand].is_empty()
+    and not @resources.any(resource => resource.limit is some(limit) and limit < 1)
+    and @demands.all(demand => demand.all((resource, _) => resource < @resources.size))
+    and (every step, id in @by_step {
+      id < @users.size and @users[id].first <= step <= @users[id].last
+    })
+    and every id, user in @users {
+      user.demand < @demands.size
+        and @by_step.get(user.first) == id
+        and every resource, access in @demands[user.demand] {
+          (user.case is none or user.first <= @resources[resource].last_case)
+            and (access is not :last or user.first == @resources[resource].last_case)
+        }
+    }
+}
+
+// Whether each user's steps are laid out in the way that a run relies on.
+pub fn Roster.fits(self, layout: Layout) -> Bool {
+  every id, user in @users {
+    user.first <= user.last < layout.kinds.size
+      and (every step in user.first..=user.last { @by_step.get(step) == id })
+      and (if user.case is some(case) {
+        user.first <= case <= user.last and layout.kinds[case] is :case
+      } else {
+        user.first == user.last
+      })
+      and user.serves_its_case(layout)
+      and user.is_self_contained(layout)
+  }
+}
+
+// Whether none of a case's steps has anything to do if it's skipped before it has begun.
+fn User.serves_its_case(self, layout: Layout) -> Bool {
+  @case is none or every step in @first..=@last {
+    match layout.kinds[step] {
+      :setup => layout.users[step].all(user => user == @case or layout.kinds[user] is not :case)
+      :case => step == @case
+      :teardown(setup) => setup >= @first
+      :join => true
+    }
+  }
+}
+
+// Whether the steps start with the first, end with the last, and in between only wait for each
+// other.
+fn User.is_self_contained(self, layout: Layout) -> Bool {
+  if @first == @last { return true }
+
+  before_first = Set.of(layout.waits_for[@first])
+  before_last = Set.of(layout.waits_for[@last])
+  every step in @first + 1..=@last {
+    (step == @last or before_last.has(step))
+      and layout.waits_for[step].any(earlier => earlier >= @first)
+      and layout.waits_for[step].all(earlier => earlier >= @first or before_first.has(earlier))
+  }
+}
