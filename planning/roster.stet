@@ -34,6 +34,17 @@ pub data Roster {
   by_step: Map<StepId, UserId> = Map(),
 }
 
+// The user whose turn begins with this step.
+pub fn Roster.user_from(self, step: StepId) -> UserId? {
+  id = try @by_step.get(step)
+  if @users[id].first == step { id } else { none }
+}
+
+// What has to be free for a step to go. A user's later steps already have their turn.
+pub fn Roster.demand_at(self, step: StepId) -> DemandId {
+  if @user_from(step) is some(id) { @users[id].demand } else { no_demand }
+}
+
 // Whether every id is in range, and every user can get a turn once those before it are over.
 pub fn Roster.is_sound(self) -> Bool {
   @demands.size > 0
