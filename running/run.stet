@@ -3,7 +3,8 @@
 import ../planning/instance { Instance }
 import ../planning/layout { Kind, StepId }
 import ../planning/plan {
-  Plan, are_same_names, inputs_at, instance_at, is_instance_of, layout_of, names_of, steps_of,
+  Plan, are_same_names, inputs_at, instance_at, is_instance_of, layout_of, names_of, roster_of,
+  steps_of,
 }
 import ./summary { Summary, is_summary_of, summarize }
 import ./tracker { Status, Tracker, may_become }
@@ -74,10 +75,11 @@ pub fn Run.new(take plan: Plan<Param>) -> Run<Param, Value, Error> {
   claim identical(result.plan, old plan) and not result.tracker.is_canceled
   claim every status in result.tracker.statuses { status is :pending }
 
-  Run { tracker: Tracker.new(layout_of(plan)), plan, values: Map(), errors: Map() }
+  tracker = Tracker.new(layout_of(plan), roster_of(plan))
+  Run { tracker, plan, values: Map(), errors: Map() }
 }
 
-// Hands out the earliest step of the plan that's ready. Several steps may be out at once, and can
+// Hands out the earliest step of the plan that may go. Several steps may be out at once, and can
 // be reported in any order, each to the run that it came from.
 pub fn Run.next(edit self) -> Next<Param, Value> {
   claim never panics

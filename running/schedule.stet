@@ -1,5 +1,5 @@
-// Hands out steps, each once, and only after the steps that it waits for have ended. It knows
-// nothing about what they do.
+// Hands out steps, each once unless it's put back, and only after the steps that it waits for have
+// ended. It knows nothing about what they do.
 //
 // Steps that may be ready are kept in a queue. One that turns out not to be is parked on a step
 // that it's waiting for, and goes back in the queue when that ends.
@@ -143,6 +143,17 @@ pub fn Schedule.end(edit self, step: StepId) {
 
   @stages[step] = :ended
   @started_count -= 1
+}
+
+// Has a step that was started wait in the queue again.
+pub fn Schedule.put_back(edit self, step: StepId) {
+  require step < @stages.size and @stages[step] is :started
+  claim @waits_for == old @waits_for and @stages[step] is :queued
+  claim every other in 0..@stages.size { other == step or @stages[other] == old @stages[other] }
+
+  @stages[step] = :queued
+  @started_count -= 1
+  @queue.push(step, is_earlier)
 }
 
 // Moves one of the steps that are parked on `blocker` back to the queue.

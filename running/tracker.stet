@@ -4,7 +4,8 @@
 // change the order of steps, and a teardown can't be lost or come early.
 
 import ../planning/layout { Layout, StepId }
-import ./schedule { Schedule }
+import ../planning/roster { Roster }
+import ./dispatcher { Dispatcher }
 
 pub type Status =
   | pending
@@ -21,9 +22,9 @@ pub type Tracker {
   pub readonly layout: Layout,
   pub readonly statuses: List<Status>,
   pub readonly is_canceled: Bool,
-  schedule: Schedule,
+  dispatcher: Dispatcher,
 }
-  claim @statuses.size == @layout.kinds.size and @schedule.waits_for == @layout.waits_for
+  claim @statuses.size == @layout.kinds.size and @dispatcher.schedule.waits_for == @layout.waits_for
   claim @layout.is_complete()
   claim every step in 0..@statuses.size { @agrees_with_schedule(step) }
 
@@ -76,20 +77,20 @@ pub type Tracker {
       and every step in 0..@statuses.size { may_become(old @statuses[step], @statuses[step]) }
   }
 
-pub fn Tracker.new(take layout: Layout) -> Tracker {
-  require layout.is_complete()
+pub fn Tracker.new(take layout: Layout, take roster: Roster) -> Tracker {
+  require layout.is_complete(), roster.is_sound(), roster.fits(layout)
   claim identical(result.layout, old layout) and not result.is_canceled
   claim every status in result.statuses { status is :pending }
 
   Tracker {
     statuses: List.filled(layout.kinds.size, Status.pending),
     is_canceled: false,
-    schedule: Schedule.new(layout.waits_for),
+    dispatcher: Dispatcher.new(layout.waits_for, roster),
     layout,
   }
 }
 
-// Hands out the earliest step that's ready, and skips the ones on the way that have nothing to do.
+// Hands out the earliest step that may go, and skips the ones on the way that have nothing to do.
 pub fn Tracker.next(edit self) -> Turn {
   claim terminates
   claim never panics
@@ -123,16 +124,23 @@ pub fn Tracker.next(edit self) -> Turn {
   }
 
   loop {
-    decreases @schedule.unended_count()
+    decreases @dispatcher.schedule.unended_count()
 
     if @advance() is some(turn) { return turn }
   }
 }
 
-// Takes one step from the schedule. Returns none if it skipped that step.
+// Takes one step from the schedule, or else from the lobby. Returns none if it held or skipped that
+// step. The schedule comes first, since a step that's skipped there may end a turn.
 fn Tracker.advance(edit self) -> Turn? {
-  step = @schedule.start_next() else {
-    return if @schedule.started_count > 0 { :wait } else { :finished }
+  ready = @dispatcher.start_next()
+  if ready is some(step) and must_hold(step, @layout, @statuses, @dispatcher) {
+    @dispatcher.hold(step)
+    return none
+  }
+
+  step = ready else @dispatcher.admit() else {
+    return if @dispatcher.schedule.started_count > 0 { :wait } else { :finished }
   }
 
   if @statuses[step] is :pending {
@@ -144,7 +152,7 @@ fn Tracker.advance(edit self) -> Turn? {
     @statuses[step] = :unneeded
   }
 
-  @schedule.end(step)
+  @dispatcher.end(step)
   none
 }
 
@@ -170,7 +178,11 @@ pub fn Tracker.report(edit self, step: StepId, is_success: Bool) {
     }
   }
 
-  @schedule.end(step)
+  @dispatcher.end(step)
+  if is_success { return }
+  for user in copy @layout.users[step] {
+    if @statuses[user] == :blocked(step) { @give_up(user) }
+  }
 }
 
 // Gives up the cases that haven't started, which leaves no setup needed.
@@ -186,11 +198,35 @@ pub fn Tracker.cancel(edit self) {
   if @is_canceled { return }
   @is_canceled = true
   for step, kind in @layout.kinds {
-    if kind is :case and @statuses[step] is :pending { @statuses[step] = :canceled }
+    if kind is :case and @statuses[step] is :pending {
+      @dispatcher.recall(step)
+      @statuses[step] = :canceled
+    }
+  }
+
+  for step in 0..@statuses.size {
+    if @statuses[step] is :canceled { @give_up(step) }
   }
 }
 
-// Whether a pending step whose turn has come has anything to do.
+// A case that won't run needs no turn, and nor do its setups if no other case needs them.
+fn Tracker.give_up(edit self, case: StepId) {
+  @dispatcher.give_up(case)
+  for setup in @layout.uses[case] { @dispatcher.recall(setup) }
+}
+
+// A step that's to be performed waits in the lobby if it needs a turn, or if an earlier step there
+// may come first. A join that begins a case's turn waits for that too.
+fn must_hold(step: StepId, layout: Layout, statuses: [Status], dispatcher: Dispatcher) -> Bool {
+  if statuses[step] is not :pending { return false }
+  if dispatcher.needs_turn(step) {
+    layout.kinds[step] is :join or is_needed(step, layout, statuses)
+  } else {
+    not dispatcher.lobby.waiting.is_empty() and is_needed(step, layout, statuses)
+  }
+}
+
+// Whether a pending step that's ready has anything to do.
 fn is_needed(step: StepId, layout: Layout, statuses: [Status]) -> Bool {
   match layout.kinds[step] {
     :setup =>
@@ -216,11 +252,12 @@ pub spec fn may_become(before: Status, after: Status) -> Bool {
 // A case that's skipped gets its status at once, and goes through the schedule later.
 spec fn Tracker.agrees_with_schedule(self, step: Int) -> Bool {
   match @statuses[step] {
-    :pending => @schedule.is_waiting(step)
-    :running => @schedule.stages[step] is :started
-    :succeeded | :failed | :unneeded => @schedule.stages[step] is :ended
+    :pending => @dispatcher.schedule.is_waiting(step) or @dispatcher.lobby.waiting.has(step)
+    :running =>
+      @dispatcher.schedule.stages[step] is :started and not @dispatcher.lobby.waiting.has(step)
+    :succeeded | :failed | :unneeded => @dispatcher.schedule.stages[step] is :ended
     :blocked(_) | :canceled =>
-      @layout.kinds[step] is :case and @schedule.stages[step] is not :started
+      @layout.kinds[step] is :case and @dispatcher.schedule.stages[step] is not :started
   }
 }
 

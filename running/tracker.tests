@@ -8,7 +8,7 @@ fn sample() -> Tracker {
   _ = layout.add_teardown(server)
   _ = layout.add_case([database])
   _ = layout.add_teardown(database)
-  Tracker.new(layout)
+  Tracker.new(layout, Roster {})
 }
 
 // Performs the remaining steps one at a time, and returns them.

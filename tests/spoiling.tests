@@ -1,4 +1,5 @@
 import fixtures { Fixture, Plan, Test }
+import ./caller { play }
 
 const seeded: List<Fixture<Int>> = [
   Fixture { name: "db", cost: 50, scope: :shared },
@@ -36,4 +37,44 @@ test "a test that spoils a fixture comes after those that only use it" {
   (name, cost) = each(("db", 140), ("seed", 90))
   tests = [spoiler("wipe", name), reader("list"), reader("search"), spoiler("purge", name)]
   expect Plan<Int>.new(seeded, tests).cost() == cost
+}
+
+test "a spoiling case waits for all the others on its setup" {
+  (first, second) = each(("test list", "test search"), ("test search", "test list"))
+  _ = play(seeded, [spoiler("wipe", "db"), reader("list"), reader("search")], caller => {
+    expect caller.take_steps() == "set up db, wait"
+    expect caller.pass("set up db") == "set up seed, wait"
+    expect caller.pass("set up seed") == "test list, test search, wait"
+    expect caller.pass(first) == "wait"
+    expect caller.pass(second) == "test wipe, wait"
+  })
+}
+
+const wipe_and_drop: List<Test> = [
+  Test { name: "wipe", needs: ["db"], spoils: ["db"] },
+  Test { name: "drop", needs: ["db"], spoils: ["db"] },
+]
+
+test "a spoiled fixture is set up again even if the test and the teardown failed" {
+  summary = play(seeded, wipe_and_drop, caller => {
+    expect caller.take_steps() == "set up db, wait"
+    expect caller.pass("set up db") == "test wipe, wait" and caller.input("wipe", "db") == 0
+    expect caller.botch("test wipe") == "tear down db, wait"
+    expect caller.botch("tear down db") == "set up db, wait"
+    expect caller.pass("set up db") == "test drop, wait" and caller.input("drop", "db") == 1
+  })
+
+  expect summary == ["wipe failed: botched", "drop passed", "tear down db: botched"]
+}
+
+test "a spoiled fixture isn't set up again after a cancellation" {
+  summary = play(seeded, wipe_and_drop, caller => {
+    expect caller.take_steps() == "set up db, wait"
+    expect caller.pass("set up db") == "test wipe, wait"
+    expect caller.cancel() == "wait"
+    expect caller.pass("test wipe") == "tear down db, wait"
+    expect caller.pass("tear down db") == "finished"
+  })
+
+  expect summary == ["wipe passed", "drop canceled"]
 }

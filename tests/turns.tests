@@ -1,0 +1,65 @@
+import fixtures { Fixture, Plan, Test }
+import ./caller { play }
+
+fn shared_fixture(name: Str, take needs: List<Text> = [], limit: Int? = none) -> Fixture<Int> {
+  Fixture { name, needs, scope: :shared, limit }
+}
+
+fn needing(name: Str, take needs: List<Text>) -> Test { Test { name, needs } }
+
+fn bench(limit: Int?) -> List<Fixture<Int>> {
+  [
+    shared_fixture("scope", limit: limit),
+    shared_fixture("psu"),
+    Fixture { name: "probe", needs: ["scope"] },
+  ]
+}
+
+test "a case keeps its turn until its teardown is reported, and other work goes ahead" {
+  tests = [needing("a", ["probe"]), needing("b", ["probe"]), needing("c", ["psu"])]
+  failing = each("", "test a", "tear down probe")
+  _ = play(bench(1), tests, caller => {
+    expect caller.take_steps() == "set up scope, set up psu, wait"
+    expect caller.pass("set up scope") == "set up probe, wait"
+    expect caller.pass("set up psu") == "test c, wait"
+    steps = ["set up probe", "test a", "tear down probe", "set up probe", "test b"]
+    for at, step in steps[..4] {
+      following = if step == failing { caller.botch(step) } else { caller.pass(step) }
+      expect following == "{steps[at + 1]}, wait"
+    }
+  })
+
+  plan = Plan<Int>.new(bench(1), tests)
+  expect plan.actions() == Plan<Int>.new(bench(none), tests).actions() and plan.cost() == 4
+}
+
+test "a per-test fixture's limit covers all its setups, and one that fails makes room" {
+  tests = List.filled_by(10, n => needing("t{n}", ["browser"]))
+  summary = play([Fixture { name: "browser", limit: 3 }], tests, caller => {
+    expect caller.take_steps() == "set up browser, set up browser, set up browser, wait"
+    expect caller.botch("set up browser", skip: 1) == "set up browser, wait"
+    for name in ["t0", "t2", "t3"] { expect caller.pass("set up browser") == "test {name}, wait" }
+  })
+
+  expect summary.filter(line => not line.ends_with("passed"))
+    == ["t1 skipped, as browser failed", "set up browser: botched"]
+}
+
+test "a case that has a fixture alone keeps out even the setups above it" {
+  tests = [
+    Test { name: "migrate", needs: ["db"], alone: ["db"] },
+    needing("list", ["seed"]),
+    needing("search", ["seed"]),
+  ]
+
+  _ = play([shared_fixture("db"), shared_fixture("seed", ["db"])], tests, caller => {
+    expect caller.take_steps() == "set up db, wait"
+    expect caller.pass("set up db") == "test migrate, wait"
+    expect caller.pass("test migrate") == "set up seed, wait"
+    expect caller.pass("set up seed") == "test list, test search, wait"
+    expect caller.pass("test list") == "wait"
+    expect caller.pass("test search") == "tear down seed, wait"
+    expect caller.pass("tear down seed") == "tear down db, wait"
+    expect caller.pass("tear down db") == "finished"
+  })
+}
