@@ -7,13 +7,13 @@ pub type ResourceId = Size
 pub type DemandId = Size
 pub type UserId = Size
 
-// One setup of a shared fixture, or all the setups of a per-test one.
+// A contested fixture, or one setup of a fixture that some test spoils.
 pub data Resource {
   limit: Int?,
   last_case: StepId = 0,  // The first step of the last case to use it.
 }
 
-// A case that spoils a fixture goes `last`: it has it alone, once its other cases are over.
+// A case that spoils a setup goes `last`: it has it alone, once its other cases are over.
 pub type Access = together | alone | last
 
 // A user gets all that it demands at once, so two users never each hold what the other waits for.

@@ -5,13 +5,15 @@ import ./layout { StepId }
 import ./roster { Access, DemandId, Resource, ResourceId, Roster, User }
 import ./steps { Steps }
 
+// Users are counted by fixture and not by setup. A case is a user until its per-test teardowns have
+// ended, and a shared fixture that those don't need may have been replaced by then.
 type Finder {
   catalog: read Catalog,
   steps: read Steps,
   roster: Roster = Roster {},
-  // Only one setup of a shared fixture is up at a time, so a step always uses the latest.
-  latest: Map<FixtureId, ResourceId> = Map(),
-  // The resources under each shared fixture's latest setup, directly or not.
+  by_fixture: Map<FixtureId, ResourceId> = Map(),
+  latest_setups: Map<FixtureId, ResourceId> = Map(),  // For the fixtures that some test spoils.
+  // The contested fixtures under each shared one, directly or not.
   under: Map<FixtureId, List<ResourceId>> = Map(),
   demand_ids: Map<List<(ResourceId, Access)>, DemandId> = Map(),
 }
@@ -21,45 +23,47 @@ pub fn find_users(catalog: Catalog, steps: Steps) -> Roster {
   if contested.is_empty() { return Roster {} }
 
   var finder = Finder { catalog, steps }
+  for id in contested {
+    finder.by_fixture[id] = finder.add_resource(catalog.fixtures[id].limit)
+  }
+
+  spoiled = Set.of(catalog.tests.flat_map(entry => entry.spoils))
   for step, subject in steps.subjects {
     match subject.source {
       :test(index) => finder.add_case(step, catalog.tests[index])
-      :fixture(id) => {
-        is_shared = catalog.fixtures[id].scope is :shared
-        if steps.layout.kinds[step] is :setup {
-          if is_shared { finder.find_under(id) }
-          if contested.has(id) and (is_shared or not finder.latest.has(id)) {
-            finder.add_resource(id)
-          }
+      :fixture(id) if catalog.fixtures[id].scope is :shared => {
+        if steps.layout.kinds[step] is :setup and spoiled.has(id) {
+          finder.latest_setups[id] = finder.add_resource(limit: none)
         }
 
-        if is_shared { finder.add_shared_step(step, id) }
+        finder.add_shared_step(step, id)
       }
-      :nothing => {}
+      :fixture(_) | :nothing => {}
     }
   }
 
   take finder.roster
 }
 
-fn Finder.add_resource(edit self, fixture: FixtureId) {
-  @latest[fixture] = @roster.resources.size
-  @roster.resources.push(Resource { limit: @catalog.fixtures[fixture].limit })
-}
-
-fn Finder.find_under(edit self, fixture: FixtureId) {
-  var resources = Set<ResourceId>()
-  for needed in @catalog.fixtures[fixture].needs {
-    resources.extend(@under[needed])
-    if @latest.get(needed) is some(resource) { resources.add(resource) }
-  }
-
-  @under[fixture] = resources.keys().sorted()
+fn Finder.add_resource(edit self, limit: Int?) -> ResourceId {
+  @roster.resources.push(Resource { limit })
+  @roster.resources.size - 1
 }
 
 fn Finder.add_shared_step(edit self, step: StepId, fixture: FixtureId) {
+  if not @under.has(fixture) { @under[fixture] = @find_under(fixture) }
   wanted = @under[fixture].map(resource => (resource, Access.together))
   @add_user(first: step, last: step, case: none, wanted)
+}
+
+fn Finder.find_under(self, fixture: FixtureId) -> List<ResourceId> {
+  var resources = Set<ResourceId>()
+  for needed in @catalog.fixtures[fixture].needs {
+    resources.extend(@under[needed])
+    if @by_fixture.get(needed) is some(resource) { resources.add(resource) }
+  }
+
+  resources.keys()
 }
 
 fn Finder.add_case(edit self, case: StepId, entry: TestEntry) {
@@ -75,19 +79,13 @@ fn Finder.add_case(edit self, case: StepId, entry: TestEntry) {
   spoiled = Set.of(entry.spoils)
   var wanted = List<(ResourceId, Access)>()
   for id in entry.uses {
-    resource = @latest.get(id) else continue
-    access: Access = if spoiled.has(id) {
-      :last
-    } else if alone.has(id) {
-      :alone
-    } else {
-      :together
-    }
-
-    wanted.push((resource, access))
-    @roster.resources[resource].last_case = first
+    resource = @by_fixture.get(id) else continue
+    wanted.push((resource, if alone.has(id) or spoiled.has(id) { :alone } else { :together }))
+    setup = @latest_setups.get(id) else continue
+    wanted.push((setup, if spoiled.has(id) { :last } else { :together }))
   }
 
+  for (resource, _) in wanted { @roster.resources[resource].last_case = first }
   @add_user(first, last, case, wanted)
 }
 

@@ -48,9 +48,10 @@ test "a shared fixture's steps use the fixtures under it, however far down, but 
   ]
 }
 
-test "each setup of a shared fixture is a resource, and spoiling it outweighs having it alone" {
-  wipe = Test { name: "t", needs: ["db"], alone: ["db"], spoils: ["db"] }
-  expect users_of([wipe, Test { ..wipe, name: "u" }]) == ["1-1: 0 last", "4-4: 1 last"]
+test "a spoiling case has the fixture alone, and is the last on its own setup" {
+  wipe = Test { name: "t", needs: ["db"], spoils: ["db"] }
+  expect users_of([wipe, Test { ..wipe, name: "u" }])
+    == ["1-1: 0 alone, 1 last", "4-4: 0 alone, 2 last"]
 }
 
 test "a turn that begins late, is for another case or runs on too long doesn't fit" {

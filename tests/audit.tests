@@ -112,6 +112,36 @@ fn Audit.record(edit self, take action: Action<Int>, subject: Instance<Int>, giv
   }
 
   @steps.push(Record { action, inputs, holds })
+  for value in holds { @check_company(value) }
+}
+
+// Checks that the step which was just handed out harms no other that relies on the same value, and
+// that none of those harms it. oracle.tests has the exact rules.
+fn Audit.check_company(self, value: Int) {
+  :setup(fixture) = @steps[value].action else panic("a value comes from a setup")
+  var users = Set<Int?>(), is_wanted_alone = false, is_spoiled = false
+  for number, record in @steps {
+    if not record.holds.has(value) { continue }
+    expect not is_spoiled or record.action is :teardown(_)
+
+    // The per-test setups and teardowns that are out may all be one case's.
+    is_per_test =
+      record.action is :setup(own) | :teardown(own) and @suite.fixture(own.name).scope is :per_test
+    if record.state is :out {
+      users.add(if is_per_test { none } else { number })
+    }
+
+    if record.action is :test(case) {
+      declared = @suite.test_named(case.name)
+      is_spoiled = declared.spoils.has(fixture.name)
+      if record.state is :out and (is_spoiled or declared.alone.has(fixture.name)) {
+        is_wanted_alone = true
+      }
+    }
+  }
+
+  expect not is_wanted_alone or users.size == 1
+  if @suite.fixture(fixture.name).limit is some(limit) { expect users.size <= limit }
 }
 
 fn Audit.is_shared(self, value: Int) -> Bool {

@@ -1,7 +1,8 @@
-import fixtures { Action, Plan }
+import fixtures { Action, Fixture, Plan, Test }
 import random
 import ./audit { Audit, Step }
-import ./suites { key, random_suite }
+import ./oracle { Oracle }
+import ./suites { key, random_contested_suite, random_suite_of_kind }
 
 // Performs one step at a time, to the end.
 fn run_serially(edit auditor: Audit, is_success: fn(Action<Int>) -> Bool) {
@@ -16,19 +17,34 @@ fn run_serially(edit auditor: Audit, is_success: fn(Action<Int>) -> Bool) {
   auditor.check_summary()
 }
 
+fn action_of(next: Step) -> Action<Int>? {
+  match next {
+    :setup(step) => :setup(step.fixture)
+    :test(step) => :test(step.case)
+    :teardown(step) => :teardown(step.fixture)
+    :wait | :finished => none
+  }
+}
+
 test "the rules hold however steps overlap, fail or are canceled" (seed: u64) {
   var rng = random.new(seed)
-  var auditor = Audit.new(random_suite(edit rng)), out = List<(Int, Step)>()
+  suite = random_suite_of_kind(edit rng, is_contested: each(false, true))
+  var auditor = Audit.new(suite), model = Oracle.new(suite), out = List<(Int, Step)>()
   workers = [1, 2, 4, 1000][rng.below(4)]
   failure_percent = [0, 5, 30][rng.below(3)]
   cancel_at = rng.below(100)
 
   var turn = 0, is_finished = false
   while not is_finished {
-    if turn == cancel_at { auditor.cancel() }
+    if turn == cancel_at {
+      auditor.cancel()
+      model.cancel()
+    }
+
     turn += 1
     if out.is_empty() or (out.size < workers and rng.below(3) > 0) {
       (number, step) = auditor.next()
+      expect action_of(step) == model.next()
       is_finished = step is :finished
       if step is :wait | :finished {
         auditor.report(number, step, true)
@@ -37,7 +53,9 @@ test "the rules hold however steps overlap, fail or are canceled" (seed: u64) {
       }
     } else {
       (number, step) = out.swap_remove(rng.below(out.size))
-      auditor.report(number, step, is_success: rng.below(100) >= failure_percent)
+      is_success = rng.below(100) >= failure_percent
+      auditor.report(number, step, is_success)
+      model.report(number, is_success)
     }
   }
 
@@ -47,7 +65,7 @@ test "the rules hold however steps overlap, fail or are canceled" (seed: u64) {
 
 test "a serial run follows the plan, which is repeatable and costs what it says" (seed: u64) {
   var rng = random.new(seed)
-  suite = random_suite(edit rng)
+  suite = random_suite_of_kind(edit rng, is_contested: each(false, true))
   var auditor = Audit.new(suite)
   run_serially(edit auditor, _ => true)
 
@@ -57,12 +75,17 @@ test "a serial run follows the plan, which is repeatable and costs what it says"
   expect auditor.actions() == plan.actions()
   expect plan.cost() == setups.sum(fixture => suite.fixture(fixture.name).cost)
 
-  // A shared fixture that has only one way to be set up is set up once, if any test uses it.
+  // A shared fixture that has only one way to be set up is set up once, if any test uses it
+  // and none spoils it or a fixture under it.
   for fixture in suite.declared {
     count = setups.count(setup => setup.name == fixture.name)
+    under = suite.closure(fixture.name)
+    is_spoiled = suite.tests.any(declared => declared.spoils.any(name => under.has(name)))
     if not suite.tests.any(declared => suite.closure(declared.name).has(fixture.name)) {
       expect count == 0
-    } else if fixture.scope is :shared and suite.instances(fixture.name).size == 1 {
+    } else if fixture.scope is :shared
+        and suite.instances(fixture.name).size == 1
+        and not is_spoiled {
       expect count == 1
     }
   }
@@ -70,7 +93,7 @@ test "a serial run follows the plan, which is repeatable and costs what it says"
 
 test "when one fixture always fails, exactly the cases that depend on it are lost" (seed: u64) {
   var rng = random.new(seed)
-  suite = random_suite(edit rng)
+  suite = random_suite_of_kind(edit rng, is_contested: each(false, true))
   broken = try rng.choice(suite.instances(suite.declared[0].name))
   var auditor = Audit.new(suite)
   run_serially(
@@ -87,7 +110,7 @@ test "a fixture is up from its first test to its last, and those that end togeth
   seed: u64,
 ) {
   var rng = random.new(seed)
-  suite = random_suite(edit rng)
+  suite = random_suite_of_kind(edit rng, is_contested: each(false, true))
   actions = Plan<Int>.new(suite.declared, suite.tests).actions()
   var last_undone = actions.size  // The setup of the teardown just before, if there was one.
   for at, action in actions {
@@ -107,4 +130,16 @@ test "a fixture is up from its first test to its last, and those that end togeth
       }
     }
   }
+}
+
+test "limits and having a fixture alone change neither the dry run nor the cost" (seed: u64) {
+  var rng = random.new(seed)
+  suite = random_contested_suite(edit rng)
+  plan = Plan<Int>.new(suite.declared, suite.tests)
+  without = Plan<Int>.new(
+    suite.declared.map(fixture => Fixture { ..fixture, limit: none }),
+    suite.tests.map(declared => Test { ..declared, alone: [] }),
+  )
+
+  expect plan.actions() == without.actions() and plan.cost() == without.cost()
 }

@@ -29,6 +29,31 @@ pub fn random_suite(edit rng: random.Rng) -> Suite {
   Suite { declared, tests }
 }
 
+// Adds more tests to a random suite, and then limits, fixtures to have alone and fixtures to spoil.
+pub fn random_contested_suite(edit rng: random.Rng) -> Suite {
+  var suite = random_suite(edit rng)
+  for n in 0..rng.below(4) {
+    suite.tests.push(Test { name: "u{n}", needs: random_needs(suite.declared, edit rng) })
+  }
+
+  for edit fixture in suite.declared {
+    if rng.below(3) == 0 { fixture.limit = 1 + rng.below(3) }
+  }
+
+  for at in 0..suite.tests.size {
+    used = suite.closure(suite.tests[at].name)
+    allowed = suite.declared.filter(fixture => fixture.scope is :shared and used.has(fixture.name))
+    if rng.below(3) == 0 { suite.tests[at].alone = random_needs(allowed, edit rng) }
+    if rng.below(3) == 0 { suite.tests[at].spoils = random_needs(allowed, edit rng) }
+  }
+
+  suite
+}
+
+pub fn random_suite_of_kind(edit rng: random.Rng, is_contested: Bool) -> Suite {
+  if is_contested { random_contested_suite(edit rng) } else { random_suite(edit rng) }
+}
+
 fn random_needs(allowed: [Fixture<Int>], edit rng: random.Rng) -> List<Text> {
   var needs = List<Text>()
   for _ in 0..rng.below(4) {
@@ -40,6 +65,10 @@ fn random_needs(allowed: [Fixture<Int>], edit rng: random.Rng) -> List<Text> {
 
 pub fn Suite.fixture(self, name: Str) -> Fixture<Int> {
   @declared.first_where(fixture => fixture.name == name) else panic("no fixture is named {name}")
+}
+
+pub fn Suite.test_named(self, name: Str) -> Test {
+  @tests.first_where(declared => declared.name == name) else panic("no test is named {name}")
 }
 
 // The direct needs of a test or a fixture. No test of a random suite has a fixture's name.

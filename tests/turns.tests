@@ -63,3 +63,19 @@ test "a case that has a fixture alone keeps out even the setups above it" {
     expect caller.pass("tear down db") == "finished"
   })
 }
+
+test "a case is still a fixture's user after that has switched, until its own teardowns end" {
+  declared: List<Fixture<Int>> = [
+    Fixture { name: "scope", variants: [1, 2], scope: :shared, limit: 1 },
+    Fixture { name: "folder" },
+  ]
+
+  _ = play(declared, [needing("t", ["scope", "folder"])], caller => {
+    _ = caller.take_steps()
+    for step in ["set up scope[scope=1]", "set up folder"] { _ = caller.pass(step) }
+    expect caller.pass("test t[scope=1]") == "tear down folder, tear down scope[scope=1], wait"
+    expect caller.pass("tear down scope[scope=1]") == "set up scope[scope=2], wait"
+    expect caller.pass("set up scope[scope=2]") == "wait"
+    expect caller.pass("tear down folder") == "set up folder, wait"
+  })
+}

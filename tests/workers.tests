@@ -2,7 +2,7 @@ import random
 import sim
 import tasks
 import ./audit { Audit }
-import ./suites { random_suite }
+import ./suites { random_suite_of_kind }
 
 shared port Runner = Audit { next, report, cancel, check_summary }
 
@@ -25,7 +25,7 @@ fn work() {
 
 test "the rules hold when several tasks share a run, and another cancels it" {
   var rng = random.new(u64(Sim.below(1000)))
-  with Runner = Audit.new(random_suite(edit rng)) {
+  with Runner = Audit.new(random_suite_of_kind(edit rng, is_contested: each(false, true))) {
     simulate(() => {
       _ = tasks.all(
         () => tasks.each_index(3, _ => work()),
