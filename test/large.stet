@@ -46,6 +46,56 @@ fn wide_and_mixed(count: Size) -> Plan<Int> {
   }))
 }
 
+// Each test needs a probe on one scope.
+fn one_scope(
+  count: Size,
+  limit: Int? = none,
+  alone: [Text] = [],
+  spoils: [Text] = [],
+) -> Plan<Int> {
+  declared: List<Fixture<Int>> = [
+    Fixture { name: "scope", scope: :shared, limit },
+    Fixture { name: "probe", needs: ["scope"] },
+  ]
+
+  tests = List.filled_by(count, n => Test { name: "t{n}", needs: ["probe"], alone, spoils })
+  Plan<Int>.new(declared, tests)
+}
+
+// No two tests demand the same, since each has its own device as well as the one scope.
+fn own_devices(count: Size) -> Plan<Int> {
+  declared = List.filled_by(count, n => single_user("f{n}")) + [single_user("scope")]
+  tests = List.filled_by(count, n => Test { name: "t{n}", needs: ["scope", "f{n}"] })
+  Plan<Int>.new(declared, tests)
+}
+
+fn single_user(name: Str) -> Fixture<Int> { Fixture { name, scope: :shared, limit: 1 } }
+
+// The tests that need both instruments keep being passed, since the caller reports one step at a
+// time and the other instrument is then in use.
+fn check_passing(count: Size) {
+  start = Clock.monotonic()
+  needs: List<List<Text>> = [["scope"], ["psu"], ["scope", "psu"]]
+  tests = List.filled_by(count, n => Test { name: "t{n}", needs: needs[n % 3] })
+  var run =
+    Run<Int, Int, Text>.new(Plan<Int>.new([single_user("scope"), single_user("psu")], tests))
+  var out = take_ready_steps(edit run)
+  while not out.is_empty() {
+    match out.remove(0) {
+      :setup(step) => run.setup_succeeded(step, 0)
+      :test(step) => run.test_passed(step)
+      :teardown(step) => run.teardown_succeeded(step)
+      :wait | :finished => panic("only steps were taken")
+    }
+
+    out.append(take_ready_steps(edit run))
+  }
+
+  for _ in take out { panic("every step has been reported") }
+  if not run.summary().is_success() { panic("some tests never had their turn") }
+  Console.print("tests that keep being passed: planned and run in {Clock.monotonic() - start}")
+}
+
 fn check(title: Str, case_count: Size, make_plan: fn() -> Plan<Int> fails Refusal) {
   start = Clock.monotonic()
   plan = make_plan()
@@ -109,4 +159,9 @@ fn main() {
   check("many variants", 100_000, () => wide(1, variant_count: 100_000))
   check("many needs", 1, () => wide(20_000, variant_count: 1))
   check("many needs of both scopes", 1, () => wide_and_mixed(100_000))
+  check("a limit of 1", 100_000, () => one_scope(100_000, limit: 1))
+  check("each alone", 100_000, () => one_scope(100_000, alone: ["scope"]))
+  check("each spoiling", 100_000, () => one_scope(100_000, spoils: ["scope"]))
+  check("a device each", 100_000, () => own_devices(100_000))
+  check_passing(100_000)
 }

@@ -1,6 +1,6 @@
 import fixtures { Cost, Fixture, Plan, Test }
 import random
-import ./suites { Suite, random_suite }
+import ./suites { Suite, random_contested_suite, random_suite }
 
 fn two_variants(name: Str, cost: Cost) -> Fixture<Int> {
   Fixture { name, variants: [0, 1], cost, scope: :shared }
@@ -166,6 +166,44 @@ test "a shared fixture is only set up again if it, or one under it, has switched
     previous = setups[..at].find_last_where(other => other == fixture) else continue
     expect setups[previous..at].any(other => {
       suite.closure(fixture.name).has(other.name) and not suite.depends_on(fixture, other)
+    })
+  }
+}
+
+test "in any suite, those that spoil the costliest fixture follow its other cases" (seed: u64) {
+  var rng = random.new(seed)
+  suite = random_contested_suite(edit rng)
+  cases = Plan<Int>.new(suite.declared, suite.tests)
+    .actions()
+    .filter_map(action => if action is :test(case) { case } else { none })
+  changed = shared_in_use(suite).filter(fixture => {
+    fixture.variants.size > 1 or suite.tests.any(declared => declared.spoils.has(fixture.name))
+  })
+
+  highest = changed.map(fixture => switch_cost(suite, fixture.name)).max() else return
+  costliest = changed.filter(fixture => switch_cost(suite, fixture.name) == highest)
+  expect costliest.any(fixture => suite.instances(fixture.name).all(instance => {
+    users = cases.filter(case => suite.depends_on(case, instance))
+
+    // Spoiling a fixture under it replaces it too.
+    under = suite.closure(fixture.name)
+    users.map(case => suite.test_named(case.name).spoils.any(name => under.has(name))).is_sorted()
+  }))
+}
+
+test "with spoils, a shared fixture is only set up again after a switch or a spoil" (seed: u64) {
+  var rng = random.new(seed)
+  suite = random_contested_suite(edit rng)
+  actions = Plan<Int>.new(suite.declared, suite.tests).actions()
+  for at, action in actions {
+    :setup(fixture) = action else continue
+    if suite.fixture(fixture.name).scope is :per_test { continue }
+    previous = actions[..at].find_last_where(other => other == action) else continue
+    under = suite.closure(fixture.name)
+    expect actions[previous..at].any(between => match between {
+      :setup(other) => under.has(other.name) and not suite.depends_on(fixture, other)
+      :test(case) => suite.test_named(case.name).spoils.any(name => under.has(name))
+      :teardown(_) => false
     })
   }
 }

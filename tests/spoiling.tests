@@ -78,3 +78,13 @@ test "a spoiled fixture isn't set up again after a cancellation" {
 
   expect summary == ["wipe passed", "drop canceled"]
 }
+
+test "a spoiling case doesn't wait for the other setups of a case that was skipped" {
+  others = ["broken", "slow"].map(name => Fixture<Int> { name, scope: :shared })
+  tests = [wipe_and_drop[0], Test { name: "list", needs: ["db", "broken", "slow"] }]
+  _ = play(seeded + others, tests, caller => {
+    expect caller.take_steps() == "set up db, set up broken, set up slow, wait"
+    expect caller.pass("set up db") == "wait"
+    expect caller.botch("set up broken") == "test wipe, wait"
+  })
+}
