@@ -38,5 +38,5 @@ There are none.
 - A step that's waiting for its turn reserves nothing, so later steps may keep passing it. Of the steps that may go, the earliest in the plan is handed out. A step that's left out needs no turn.
 - A case that spoils a fixture has it alone, is the last on that setup, and begins only when the other cases on that setup are over. A case that's skipped before it has begun is over at once.
 - A spoiled fixture is replaced whatever the test's outcome, even if the test was skipped.
-- Limits and having a fixture alone change neither the dry run nor the cost. Grouping weighs a spoil like a switch of that fixture's variant. Where two fixtures weigh the same, one that has several variants counts as the costlier, and otherwise the one whose first spoiling test is declared later.
+- Limits and having a fixture alone change neither the dry run nor the cost. Grouping weighs a spoil like a switch of that fixture's variant. Where two fixtures weigh the same, the costlier is the one under the other, or else one that has several variants, or else the one whose first spoiling test is declared later.
 - A run is a success once it has finished with every test passed and no setup or teardown failed. So a cancellation that cost no test doesn't spoil it, and a run with no tests is a success.

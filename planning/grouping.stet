@@ -13,8 +13,7 @@ type Batch { change: Change, cases: List<Case> }
 
 type Grouping {
   catalog: read Catalog,
-  switch_costs: List<i128>,
-  tiebreaks: List<Size>,
+  switch_costs: List<SwitchCost>,
   spoils: List<List<FixtureId>>,  // For each test, the spoils that add to the cost.
   current: List<Size>,  // The variant that each shared fixture had last, or will start with.
   ordered: List<Case> = [],
@@ -34,7 +33,6 @@ pub fn group(catalog: Catalog, take cases: List<Case>) -> List<Case> {
   var grouping = Grouping {
     catalog,
     switch_costs: switch_costs(catalog),
-    tiebreaks: tiebreaks(catalog),
     spoils: catalog.tests.map(entry => lowest_spoils(entry, catalog)),
     current: List.filled(catalog.fixtures.size, Size(0)),
   }
@@ -111,13 +109,13 @@ fn Grouping.weight(self, change: Change) -> (Rank, Int) {
   }
 }
 
-// A higher rank is replaced less often. No two tie, and a fixture that's switched outranks those
-// that depend on it.
-type Rank = (i128, Size, Int)
+// A higher rank is replaced less often. No two tie, and a fixture outranks those that depend on it.
+type Rank = (SwitchCost, Int)
 
-fn Grouping.rank(self, fixture: FixtureId) -> Rank {
-  (@switch_costs[fixture], @tiebreaks[fixture], -fixture)
-}
+fn Grouping.rank(self, fixture: FixtureId) -> Rank { (@switch_costs[fixture], -fixture) }
+
+// What it costs to replace a fixture, and its tiebreak.
+type SwitchCost = (i128, Size)
 
 // Of fixtures that cost the same, those that are only spoiled rank lowest, in the order of the
 // first tests to spoil them. That keeps those tests in the order declared.
@@ -149,7 +147,7 @@ fn lowest_spoils(entry: TestEntry, catalog: Catalog) -> List<FixtureId> {
 
 // Switching a fixture also replaces the shared fixtures above it, so it costs as much as all of
 // those that some test uses. A fixture that's never switched or spoiled gets 0.
-fn switch_costs(catalog: Catalog) -> List<i128> {
+fn switch_costs(catalog: Catalog) -> List<SwitchCost> {
   var is_kept = List.filled(catalog.fixtures.size, false)
   var is_changed = catalog.fixtures.map(fixture => fixture.variant_count > 1)
   for entry in catalog.tests {
@@ -164,12 +162,16 @@ fn switch_costs(catalog: Catalog) -> List<i128> {
   }
 
   dependents = Dependencies.new(users)
-  var costs = List.filled(catalog.fixtures.size, i128(0))
+  var costs = List.filled(catalog.fixtures.size, (i128(0), Size(0)))
   var is_marked = List.filled(catalog.fixtures.size, false)
-  for id in 0..catalog.fixtures.size {
+  for id, tiebreak in reverse tiebreaks(catalog) {
     if not is_kept[id] or not is_changed[id] { continue }
-    for replaced in dependents.reachable([id], edit is_marked) {
-      costs[id] += catalog.fixtures[replaced].cost
+    replaced = dependents.reachable([id], edit is_marked)
+    costs[id] = (replaced.sum(other => i128(catalog.fixtures[other].cost)), tiebreak)
+
+    // A fixture that costs nothing can tie with one above it, and mustn't lose that tie.
+    for other in replaced {
+      if costs[other] > costs[id] { costs[id] = costs[other] }
     }
   }
 

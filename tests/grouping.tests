@@ -134,6 +134,16 @@ test "spoils that cost the same stay in the order declared" {
   expect case_order(Plan<Int>.new(spoilable, tests)) == ["t", "u"]
 }
 
+test "a free fixture's spoil weighs as much as a switch of the one above it" {
+  declared: List<Fixture<Int>> = [
+    Fixture { name: "db", cost: 0, scope: :shared },
+    Fixture { ..two_variants("seed", 5), needs: ["db"] },
+  ]
+
+  tests = [spoiling("wipe", ["db"]), Test { name: "list", needs: ["seed"] }]
+  expect case_order(Plan<Int>.new(declared, tests)) == ["list[seed=0]", "list[seed=1]", "wipe"]
+}
+
 fn shared_in_use(suite: Suite) -> List<Fixture<Int>> {
   suite.declared.filter(fixture => {
     fixture.scope is :shared
