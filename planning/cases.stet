@@ -19,6 +19,8 @@ pub fn expand(catalog: Catalog, max_cases: Size) -> List<Case> {
     every case: Case { result.count_of(case) == Int(is_case(case, catalog)) }
   }
 
+  claim if fails refusal { refusal is :too_many_cases(_) }
+
   var total = 0
   for entry in catalog.tests {
     if case_count(catalog, entry) is some(count) and count <= max_cases - total {

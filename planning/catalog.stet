@@ -3,7 +3,7 @@
 part proofs/catalog
 
 import ./dependencies { Dependencies, are_in_range, is_order }
-import ./faults { fixture_needs, is_cycle, is_declared, is_fault }
+import ./faults { depends_on, fixture_needs, is_cycle, is_declared, is_enough, is_fault }
 
 // A per-test fixture is set up afresh for each test. A shared one is reused while it can be.
 pub type Scope = per_test | shared
@@ -312,6 +312,16 @@ fn named_among(ids: [FixtureId], names: [Text], fixtures: [FixtureEntry]) -> Lis
 }
 
 fn check_limits<Param: Copy + Owned>(fixtures: [Fixture<Param>]) {
+  claim if fails refusal {
+    refusal is :limit_below_one(_) and is_fault(refusal, fixtures, [])
+  }
+
+  claim if succeeds {
+    every fixture in fixtures {
+      if fixture.limit is some(limit) { limit >= 1 }
+    }
+  }
+
   for fixture in fixtures {
     if fixture.limit is some(limit) and limit < 1 { fail Refusal.limit_below_one(fixture.name) }
   }
@@ -324,15 +334,48 @@ fn check_exclusives<Param: Copy + Owned>(
   tests: [Test],
   positions: Map<Text, Size>,
 ) {
-  for at, declared in tests {
-    if declared.alone.is_empty() and declared.spoils.is_empty() { continue }
-    used = Set.of(catalog.tests[at].uses.map(id => catalog.fixtures[id].name))
-    for name in declared.alone + declared.spoils {
-      need = Need { user: declared.name, fixture: name }
-      position = positions.get(name) else fail Refusal.exclusive_missing(need)
-      if fixtures[position].scope is :per_test { fail Refusal.exclusive_per_test(need) }
-      if not used.has(name) { fail Refusal.exclusive_unused(need) }
+  proved require catalog.describes(fixtures, tests), is_index(positions, fixtures)
+  claim if fails refusal { is_fault(refusal, fixtures, tests) }
+  claim if succeeds {
+    every refusal: Refusal {
+      not is_about_exclusive(refusal) or not is_fault(refusal, fixtures, tests)
     }
+  }
+
+  for at, declared in tests {
+    invariant every user in tests[..at] {
+      (every name in user.alone { may_be_exclusive(name, user, fixtures) })
+        and every name in user.spoils { may_be_exclusive(name, user, fixtures) }
+    }
+
+    if declared.alone.is_empty() and declared.spoils.is_empty() { continue }
+    used = catalog.tests[at].uses.map(id => catalog.fixtures[id].name)
+    proof uses_are_dependencies(used, at, catalog, fixtures, tests)
+    check_exclusives_of(declared, Set.of(used), fixtures, positions)
+  }
+}
+
+fn check_exclusives_of<Param: Copy + Owned>(
+  user: Test,
+  used: Set<Text>,
+  fixtures: [Fixture<Param>],
+  positions: Map<Text, Size>,
+) {
+  proved require is_index(positions, fixtures)
+  proved require every name: Text { used.has(name) == depends_on(user, name, fixtures) }
+  claim if fails refusal {
+    is_about_exclusive(refusal) and is_fault(refusal, fixtures, [user])
+  }
+
+  claim if succeeds {
+    every name in user.alone + user.spoils { may_be_exclusive(name, user, fixtures) }
+  }
+
+  for name in user.alone + user.spoils {
+    need = Need { user: user.name, fixture: name }
+    position = positions.get(name) else fail Refusal.exclusive_missing(need)
+    if fixtures[position].scope is :per_test { fail Refusal.exclusive_per_test(need) }
+    if not used.has(name) { fail Refusal.exclusive_unused(need) }
   }
 }
 

@@ -66,34 +66,44 @@ pub fn Roster.is_sound(self) -> Bool {
 
 // Whether each user's steps are laid out in the way that a run relies on.
 pub fn Roster.fits(self, layout: Layout) -> Bool {
+  claim if result {
+    has_turns_in(self, layout.waits_for) and has_cases_in(self, layout)
+  }
+
   every id, user in @users {
     user.first <= user.last < layout.kinds.size
       and (every step in user.first..=user.last { @by_step.get(step) == id })
       and (if user.case is some(case) {
         user.first <= case <= user.last and layout.kinds[case] is :case
       } else {
-        user.first == user.last
+        user.first == user.last and layout.kinds[user.first] is not :case
       })
-      and user.serves_its_case(layout)
+      and (user.first == user.last or layout.kinds[user.first] is :join)
+      and (every step in user.first..=user.last { user.is_served_by(step, layout) })
       and user.is_self_contained(layout)
   }
 }
 
-// Whether none of a case's steps has anything to do if it's skipped before it has begun.
-fn User.serves_its_case(self, layout: Layout) -> Bool {
-  @case is none or every step in @first..=@last {
-    match layout.kinds[step] {
-      :setup => layout.users[step].all(user => user == @case or layout.kinds[user] is not :case)
-      :case => step == @case
-      :teardown(setup) => setup >= @first
-      :join => true
-    }
+// Whether a case's step has nothing to do if that case is skipped before it has begun.
+pub fn User.is_served_by(self, step: StepId, layout: Layout) -> Bool {
+  require step < layout.kinds.size
+
+  @case is none or match layout.kinds[step] {
+    :setup => layout.users[step].all(user => user == @case or layout.kinds[user] is not :case)
+    :case => step == @case
+    :teardown(setup) => setup >= @first
+    :join => true
   }
 }
 
 // Whether the steps start with the first, end with the last, and in between only wait for each
 // other.
 fn User.is_self_contained(self, layout: Layout) -> Bool {
+  require @first <= @last < layout.kinds.size
+  claim if result {
+    every step in @first + 1..=@last { @encloses(step, layout.waits_for) }
+  }
+
   if @first == @last { return true }
 
   before_first = Set.of(layout.waits_for[@first])
@@ -102,5 +112,44 @@ fn User.is_self_contained(self, layout: Layout) -> Bool {
     (step == @last or before_last.has(step))
       and layout.waits_for[step].any(earlier => earlier >= @first)
       and layout.waits_for[step].all(earlier => earlier >= @first or before_first.has(earlier))
+  }
+}
+
+// How a user wants a resource, if it does.
+pub spec fn Roster.access(self, id: Int, resource: ResourceId) -> Access? {
+  user = @users.get(id) else return none
+  demand = @demands.get(user.demand) else return none
+  demand.get(resource)
+}
+
+pub spec fn Roster.is_case_on(self, id: Int, resource: ResourceId) -> Bool {
+  @users.get(id) is some(user) and user.case is not none and @access(id, resource) is not none
+}
+
+// Whether each user has a stretch of steps to itself, which it can finish once it has begun.
+pub spec fn has_turns_in(roster: Roster, waits_for: [List<StepId>]) -> Bool {
+  every id, user in roster.users {
+    user.first <= user.last < waits_for.size
+      and (every step in user.first..=user.last { roster.by_step.get(step) == id })
+      and every step in user.first + 1..=user.last { user.encloses(step, waits_for) }
+  }
+}
+
+pub spec fn User.encloses(self, step: StepId, waits_for: [List<StepId>]) -> Bool {
+  @first < step <= @last < waits_for.size
+    and (step == @last or waits_for[@last].has(step))
+    and (any earlier in waits_for[step] { earlier >= @first })
+    and every earlier in waits_for[step] { earlier >= @first or waits_for[@first].has(earlier) }
+}
+
+// Whether each user is a single step or begins with a join, and its steps only serve its own case.
+pub spec fn has_cases_in(roster: Roster, layout: Layout) -> Bool {
+  every user in roster.users {
+    user.first <= user.last < layout.kinds.size
+      and (user.first == user.last or layout.kinds[user.first] is :join)
+      and (if user.case is some(case) { user.first <= case <= user.last })
+      and every step in user.first..=user.last {
+        user.is_served_by(step, layout) and (layout.kinds[step] is :case) == (user.case == step)
+      }
   }
 }

@@ -2,54 +2,111 @@
 //
 // Trying every step after each report would take quadratic time. So steps with the same demand
 // stand in one line, and only its head is tried. A head that's turned away is parked at the door
-// that was shut, and a door that opens calls its heads back one at a time, until it shuts again.
+// that was shut, until a user of that resource leaves.
 
 import ../planning/layout { StepId }
-import ../planning/roster { Access, DemandId, Roster, UserId }
+import ../planning/roster { Roster, UserId }
+import ./heads { Heads }
 import ./occupancy { Door, Occupancy }
 
-// A head that's to be tried, and the door that called it back.
-type Call { step: StepId, door: Door? = none }
-
 // A heap can't remove a step from its middle. So a line may have steps that aren't waiting any
-// more, and a door or a call may have one that's no longer a head. They're dropped when they come
-// up.
+// more, and `heads` may have some that are no longer heads. They're dropped when they come up.
 pub type Lobby {
   pub readonly occupancy: Occupancy,
   pub readonly waiting: Set<StepId>,
   lines: List<Heap<StepId>>,  // One for each demand.
-  parked: Map<Door, Heap<StepId>>,
-  calls: Heap<Call>,
+  heads: Heads,
 }
+  claim @lines.size == @occupancy.roster.demands.size
+  claim every step in @waiting {
+    if @occupancy.roster.user_from(step) is some(id) { @occupancy.presences[id] is :expected }
+  }
+
+  // No waiting step is forgotten. It's in its line, whose head is called or parked.
+  claim every step in @waiting { @lines[@occupancy.roster.demand_at(step)].items().has(step) }
+  claim every demand in 0..@lines.size {
+    every step in @lines[demand].items() { @occupancy.roster.demand_at(step) == demand }
+  }
+
+  claim every demand in 0..@lines.size {
+    if @lines[demand].peek() is some(head) { @heads.lists(head) }
+  }
+
+  // A step is only parked at a door that it has to pass, and that's shut or has a call out.
+  claim every door: Door {
+    every step in @heads.parked_at(door) { is_on_way(door, step, @occupancy.roster) }
+  }
+
+  claim every door: Door { @occupancy.is_shut(door) or @heads.attends(door) }
+  claim every method { identical(@occupancy.roster, old @occupancy.roster) }
 
 pub fn Lobby.new(take roster: Roster) -> Lobby {
+  proved require roster.is_sound()
+  claim identical(result.occupancy.roster, old roster) and result.waiting.is_empty()
+  claim every presence in result.occupancy.presences { presence is :expected }
+
   Lobby {
     lines: List.filled_by(roster.demands.size, _ => Heap<StepId>()),
     occupancy: Occupancy.new(roster),
     waiting: Set(),
-    parked: Map(),
-    calls: Heap(),
+    heads: Heads.new(),
   }
 }
 
 pub fn Lobby.add(edit self, step: StepId) {
+  proved require if @occupancy.roster.user_from(step) is some(id) {
+    @occupancy.presences[id] is :expected
+  }
+
+  claim never panics
+  claim identical(@occupancy, old @occupancy)
+  claim every other: StepId {
+    @waiting.has(other) == (other == step or (old @waiting).has(other))
+  }
+
   @waiting.add(step)
   edit line = @lines[@occupancy.roster.demand_at(step)]
   previous = line.peek()
   line.push(step, is_earlier)
-  if line.peek() != previous { call_head(line, edit @calls) }
+  if line.peek() is some(head) and previous != head { @heads.call(head) }
 }
 
 // Takes a step out without giving it a turn.
-pub fn Lobby.withdraw(edit self, step: StepId) { _ = @waiting.swap_remove(step) }
+pub fn Lobby.withdraw(edit self, step: StepId) {
+  claim identical(@occupancy, old @occupancy)
+  claim every other: StepId {
+    @waiting.has(other) == (other != step and (old @waiting).has(other))
+  }
+
+  _ = @waiting.swap_remove(step)
+}
 
 // Takes out the earliest step that may go. If it's a user's first, that user is then inside.
 pub fn Lobby.admit(edit self) -> StepId? {
-  while not @calls.is_empty() {
-    step = @answer_call() else continue
-    if not @waiting.has(step) { continue }
+  claim never panics
+  claim terminates
+  claim every step: StepId {
+    @waiting.has(step) == (result != step and (old @waiting).has(step))
+  }
 
-    @withdraw(step)
+  claim if result is some(step) { (old @waiting).has(step) }
+  claim if result is some(step) and @occupancy.roster.user_from(step) is some(id) {
+    @occupancy.presences == (old @occupancy.presences).with_item_at(id, :inside)
+  } else {
+    @occupancy.presences == old @occupancy.presences
+  }
+
+  // No step is kept waiting without a reason.
+  claim if result is none {
+    every step in @waiting { not @occupancy.has_room(@occupancy.roster.demand_at(step)) }
+  }
+
+  while @heads.has_calls() {
+    invariant identical(@occupancy, old @occupancy)
+    invariant every step: StepId { @waiting.has(step) == (old @waiting).has(step) }
+    decreases (@line_total(), @heads.due_count(@occupancy))
+
+    step = @try_head() else continue
     if @occupancy.roster.user_from(step) is some(id) { @occupancy.enter(id) }
     return step
   }
@@ -57,48 +114,64 @@ pub fn Lobby.admit(edit self) -> StepId? {
   none
 }
 
-// Tries the earliest head that has been called. It takes that step off its line and returns it, or
-// else parks it.
-fn Lobby.answer_call(edit self) -> StepId? {
-  call = @calls.pop(is_earlier_call) else panic("there's a call")
-  if call.door is some(door) and @occupancy.is_open(door) {
-    call_back(door, edit @parked, edit @calls)
+// Tries the earliest head that has been called. It takes that step out and returns it, or else
+// parks it.
+fn Lobby.try_head(edit self) -> StepId? {
+  proved require @heads.has_calls()
+  claim never panics
+  claim identical(@occupancy, old @occupancy)
+  claim every step: StepId {
+    @waiting.has(step) == (result != step and (old @waiting).has(step))
   }
 
-  demand = @occupancy.roster.demand_at(call.step)
-  if @lines[demand].peek() != call.step { return none }
-  if @occupancy.obstacle(demand) is some(shut) {
-    @parked.get_or_insert(shut, Heap()).push(call.step, is_earlier)
+  claim if result is some(step) {
+    (old @waiting).has(step) and @occupancy.has_room(@occupancy.roster.demand_at(step))
+  }
+
+  claim @line_total() <= (old self).line_total()
+  claim @line_total() < (old self).line_total()
+    or @heads.due_count(@occupancy) < (old @heads).due_count(@occupancy)
+
+  step = @heads.next(@occupancy)
+  demand = @occupancy.roster.demand_at(step)
+  if @lines[demand].peek() != step { return none }
+  if @occupancy.obstacle(demand) is some(door) {
+    @heads.park(step, door)
     return none
   }
 
   @lines[demand].pop(is_earlier)
-  call_head(@lines[demand], edit @calls)
-  call.step
+  if @lines[demand].peek() is some(head) { @heads.call(head) }
+  if @waiting.swap_remove(step) { step } else { none }
 }
 
 // Ends a user's turn, or gives up one that it never had.
 pub fn Lobby.leave(edit self, id: UserId) {
-  roster = @occupancy.roster
-  for resource, _ in roster.demands[roster.users[id].demand] {
-    for access in Access.all {
-      call_back(Door { resource, access }, edit @parked, edit @calls)
+  proved require id < @occupancy.presences.size
+  proved require not @waiting.has(@occupancy.roster.users[id].first)
+  claim never panics
+  claim identical(@waiting, old @waiting)
+  claim @occupancy.presences == (old @occupancy.presences).with_item_at(id, :gone)
+
+  demand = @occupancy.roster.demands[@occupancy.roster.users[id].demand]
+  for resource, _ in demand {
+    invariant @heads.has_only_called(old @heads)
+    invariant every door: Door {
+      not demand.has(door.resource) or _rest.has(door.resource) or @heads.attends(door)
     }
+
+    @heads.wake(resource)
   }
 
   @occupancy.leave(id)
 }
 
-fn call_head(line: Heap<StepId>, edit calls: Heap<Call>) {
-  if line.peek() is some(step) { calls.push(Call { step }, is_earlier_call) }
-}
-
-// Calls the earliest step that's parked at a door.
-fn call_back(door: Door, edit parked: Map<Door, Heap<StepId>>, edit calls: Heap<Call>) {
-  edit steps = parked.get(door) else return
-  if steps.pop(is_earlier) is some(step) { calls.push(Call { step, door }, is_earlier_call) }
-}
-
 fn is_earlier(a: StepId, b: StepId) -> Bool { a < b }
 
-fn is_earlier_call(a: Call, b: Call) -> Bool { a.step < b.step }
+spec fn Lobby.line_total(self) -> Int { @lines.sum(line => line.size) }
+
+spec fn is_on_way(door: Door, step: StepId, roster: Roster) -> Bool {
+  require roster.is_sound()
+
+  roster.demands[roster.demand_at(step)].get(door.resource) == door.access
+}

@@ -62,6 +62,7 @@ pub fn Schedule.new(take waits_for: List<List<StepId>>) -> Schedule {
 // Starts the earliest step that's ready, if there is one.
 pub fn Schedule.start_next(edit self) -> StepId? {
   claim @waits_for == old @waits_for and @unended_count() == (old self).unended_count()
+  claim @started_count == old @started_count + Int(result is not none)
   claim if result is some(step) {
     step < @stages.size and (old self).is_waiting(step) and @stages[step] is :started
   }
@@ -71,14 +72,7 @@ pub fn Schedule.start_next(edit self) -> StepId? {
   }
 
   // No step is held back without a reason, and a schedule is never stuck.
-  claim if result is none {
-    every step in 0..@stages.size {
-      if @is_waiting(step) {
-        any earlier in @waits_for[step] { @stages[earlier] is not :ended }
-      }
-    }
-  }
-
+  claim if result is none { @has_none_ready() }
   claim if result is none and @started_count == 0 {
     every stage in @stages { stage is :ended }
   }
@@ -97,6 +91,7 @@ pub fn Schedule.start_next(edit self) -> StepId? {
 fn Schedule.examine_first(edit self) -> StepId? {
   require not @queue.is_empty()
   claim @waits_for == old @waits_for and @queue.size == old @queue.size - 1
+  claim @started_count == old @started_count + Int(result is not none)
   claim @unended_count() == (old self).unended_count()
   claim if result is some(step) {
     step < @stages.size and (old self).is_waiting(step) and @stages[step] is :started
@@ -131,6 +126,7 @@ pub fn Schedule.end(edit self, step: StepId) {
   require step < @stages.size and @stages[step] is :started
   claim @waits_for == old @waits_for and @stages[step] is :ended
   claim @unended_count() == (old self).unended_count() - 1
+  claim @started_count == old @started_count - 1
   claim every other in 0..@stages.size {
     other == step or same_progress(@stages[other], old @stages[other])
   }
@@ -171,6 +167,14 @@ fn Schedule.wake_one(edit self, blocker: StepId) {
 fn is_earlier(a: StepId, b: StepId) -> Bool { a < b }
 
 pub spec fn Schedule.is_waiting(self, step: Int) -> Bool { @stages[step] is :queued | :parked(_) }
+
+pub spec fn Schedule.has_none_ready(self) -> Bool {
+  every step in 0..@stages.size {
+    if @is_waiting(step) {
+      any earlier in @waits_for[step] { @stages[earlier] is not :ended }
+    }
+  }
+}
 
 pub spec fn Schedule.unended_count(self) -> Int { @stages.count(stage => stage is not :ended) }
 

@@ -3,9 +3,11 @@
 // Every step goes through the schedule, even one that's skipped. So failures and cancellation never
 // change the order of steps, and a teardown can't be lost or come early.
 
+part proofs/tracker
+
 import ../planning/layout { Layout, StepId }
-import ../planning/roster { Roster }
-import ./dispatcher { Dispatcher }
+import ../planning/roster { Roster, UserId, has_cases_in, has_turns_in }
+import ./dispatcher { Dispatcher, first_ends_first }
 
 pub type Status =
   | pending
@@ -25,7 +27,7 @@ pub type Tracker {
   dispatcher: Dispatcher,
 }
   claim @statuses.size == @layout.kinds.size and @dispatcher.schedule.waits_for == @layout.waits_for
-  claim @layout.is_complete()
+  claim @layout.is_complete() and has_cases_in(@dispatcher.roster(), @layout)
   claim every step in 0..@statuses.size { @agrees_with_schedule(step) }
 
   // A step is only performed if all the setups that it uses succeeded, and a join never is.
@@ -68,6 +70,21 @@ pub type Tracker {
       not @is_canceled and every setup in @layout.uses[step] {
         @statuses[setup] is :pending | :running | :succeeded
       }
+    }
+  }
+
+  // From when any of its steps is handed out until they've all ended, a user is counted as inside.
+  claim every step, id in @dispatcher.roster().by_step {
+    if @was_handed_out(step) {
+      @dispatcher.presences()[id] is :inside
+        or @dispatcher.has_ended(@dispatcher.roster().users[id].last)
+    }
+  }
+
+  // It's only gone once its steps have all ended, or if its case was skipped before it began.
+  claim every id, user in @dispatcher.roster().users {
+    if @dispatcher.presences()[id] is :gone and not @dispatcher.has_ended(user.last) {
+      user.case is some(case) and @statuses[case] is :blocked(_) | :canceled
     }
   }
 
@@ -124,7 +141,7 @@ pub fn Tracker.next(edit self) -> Turn {
   }
 
   loop {
-    decreases @dispatcher.schedule.unended_count()
+    decreases @work_left()
 
     if @advance() is some(turn) { return turn }
   }
@@ -143,8 +160,18 @@ fn Tracker.advance(edit self) -> Turn? {
     return if @dispatcher.schedule.started_count > 0 { :wait } else { :finished }
   }
 
+  proof if @dispatcher.roster().by_step.get(step) is some(id)
+      and @dispatcher.roster().users[id].first < step {
+    first_ends_first(@dispatcher, id, step)
+  }
+
   if @statuses[step] is :pending {
     if is_needed(step, @layout, @statuses) {
+      proof if @dispatcher.roster().by_step.get(step) is some(id) {
+        needed_user_is_not_gone(old self, id, step)
+        prove @dispatcher.presences()[id] is :inside
+      }
+
       @statuses[step] = :running
       return :perform(step)
     }
@@ -167,11 +194,29 @@ pub fn Tracker.report(edit self, step: StepId, is_success: Bool) {
     other == step or @statuses[other] == old @statuses[other] or @statuses[other] == :blocked(step)
   }
 
+  prove every user in @layout.users[step] {
+    @dispatcher.schedule.is_waiting(user) and not @dispatcher.lobby.waiting.has(user)
+  }
+
   if is_success {
     @statuses[step] = :succeeded
   } else {
     @statuses[step] = :failed
-    for user in @layout.users[step] {
+    for done, user in @layout.users[step] {
+      invariant @statuses.size == old @statuses.size and @statuses[step] is :failed
+      invariant every at in 0..done {
+        @layout.kinds[@layout.users[step][at]] is not :case
+          or @statuses[@layout.users[step][at]] is not :pending
+      }
+
+      invariant every other in 0..@statuses.size {
+        other == step
+          or @statuses[other] == old @statuses[other]
+          or (@statuses[other] == :blocked(step)
+            and (old self).is_pending_case(other)
+            and @layout.users[step].has(other))
+      }
+
       if @layout.kinds[user] is :case and @statuses[user] is :pending {
         @statuses[user] = :blocked(step)
       }
@@ -198,6 +243,16 @@ pub fn Tracker.cancel(edit self) {
   if @is_canceled { return }
   @is_canceled = true
   for step, kind in @layout.kinds {
+    invariant @dispatcher.has_only_recalled(old @dispatcher)
+    invariant @dispatcher.presences() == (old @dispatcher).presences()
+    invariant @statuses.size == old @statuses.size and every other in 0..@statuses.size {
+      if other < step and (old self).is_pending_case(other) {
+        @statuses[other] is :canceled and not @dispatcher.lobby.waiting.has(other)
+      } else {
+        @statuses[other] == old @statuses[other]
+      }
+    }
+
     if kind is :case and @statuses[step] is :pending {
       @dispatcher.recall(step)
       @statuses[step] = :canceled
@@ -211,8 +266,19 @@ pub fn Tracker.cancel(edit self) {
 
 // A case that won't run needs no turn, and nor do its setups if no other case needs them.
 fn Tracker.give_up(edit self, case: StepId) {
+  proved require case < @statuses.size and @statuses[case] is :blocked(_) | :canceled
+  claim never panics
+  claim identical(@layout, old @layout) and @statuses == old @statuses
+  claim @is_canceled == old @is_canceled
+
   @dispatcher.give_up(case)
-  for setup in @layout.uses[case] { @dispatcher.recall(setup) }
+  spec presences = @dispatcher.presences()
+  for setup in @layout.uses[case] {
+    invariant @dispatcher.has_only_recalled(old @dispatcher)
+      and @dispatcher.presences() == presences
+
+    @dispatcher.recall(setup)
+  }
 }
 
 // A step that's to be performed waits in the lobby if it needs a turn, or if an earlier step there
@@ -259,6 +325,11 @@ spec fn Tracker.agrees_with_schedule(self, step: Int) -> Bool {
     :blocked(_) | :canceled =>
       @layout.kinds[step] is :case and @dispatcher.schedule.stages[step] is not :started
   }
+}
+
+// Each step has to be started, and then ended.
+spec fn Tracker.work_left(self) -> Int {
+  2 * @dispatcher.schedule.unended_count() + @statuses.size - @dispatcher.schedule.started_count
 }
 
 // Whether the step is a setup that succeeded, and whose teardown hasn't been handed out.

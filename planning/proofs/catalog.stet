@@ -52,3 +52,59 @@ proof fn falls(ranks: [Int], last: Int) {
 
   if last > 0 { falls(ranks, last - 1) }
 }
+
+spec fn is_about_exclusive(refusal: Refusal) -> Bool {
+  refusal is :exclusive_missing(_) | :exclusive_per_test(_) | :exclusive_unused(_)
+}
+
+spec fn may_be_exclusive<Param: Copy + Owned>(
+  name: Text,
+  user: Test,
+  fixtures: [Fixture<Param>],
+) -> Bool {
+  is_declared(name, fixtures)
+    and depends_on(user, name, fixtures)
+    and every fixture in fixtures { fixture.name != name or fixture.scope is :shared }
+}
+
+// What a test uses is enough for it, and anything that's enough for it has all that it uses.
+proof fn uses_are_dependencies<Param: Copy + Owned>(
+  used: List<Text>,
+  index: Size,
+  catalog: Catalog,
+  fixtures: [Fixture<Param>],
+  tests: [Test],
+) {
+  require catalog.describes(fixtures, tests), index < tests.size
+  require used == catalog.tests[index].uses.map(id => catalog.fixtures[id].name)
+  claim every name: Text { used.has(name) == depends_on(tests[index], name, fixtures) }
+
+  prove is_enough(used, tests[index], fixtures)
+  prove every names: List<Text> {
+    if is_enough(names, tests[index], fixtures) {
+      every name in used { names.has(name) }
+    }
+  } by {
+    enough_has_uses(names, 0, index, catalog, fixtures, tests)
+  }
+}
+
+proof fn enough_has_uses<Param: Copy + Owned>(
+  names: [Text],
+  lowest: Int,
+  index: Size,
+  catalog: Catalog,
+  fixtures: [Fixture<Param>],
+  tests: [Test],
+) {
+  require catalog.describes(fixtures, tests), index < tests.size
+  require is_enough(names, tests[index], fixtures), 0 <= lowest <= fixtures.size
+  decreases fixtures.size - lowest
+  claim every id in catalog.tests[index].uses {
+    id < lowest or names.has(catalog.fixtures[id].name)
+  }
+
+  if lowest < fixtures.size {
+    enough_has_uses(names, lowest + 1, index, catalog, fixtures, tests)
+  }
+}

@@ -1,0 +1,28 @@
+// The lemmas that only the proofs in tracker.stet need.
+
+part of tracker
+
+// A user that's gone before its end never began, so none of its steps has anything to do.
+proof fn needed_user_is_not_gone(tracker: Tracker, id: UserId, step: StepId) {
+  require tracker.dispatcher.roster().by_step.get(step) == id, step < tracker.statuses.size
+  require tracker.statuses[step] is :pending, is_needed(step, tracker.layout, tracker.statuses)
+  claim tracker.dispatcher.presences()[id] is not :gone
+
+  user = tracker.dispatcher.roster().users[id]
+  prove user.first <= step <= user.last
+  prove not tracker.dispatcher.has_ended(step)
+  prove step == user.last or user.encloses(step, tracker.layout.waits_for)
+  prove not tracker.dispatcher.has_ended(user.last)
+  prove user.is_served_by(step, tracker.layout)
+  if user.case is not none and tracker.layout.kinds[step] is :teardown(setup) {
+    prove user.first <= setup < step
+    has_step(tracker.dispatcher.roster(), tracker.layout.waits_for, id, setup)
+    prove tracker.was_handed_out(setup)
+  }
+}
+
+proof fn has_step(roster: Roster, waits_for: [List<StepId>], id: UserId, step: StepId) {
+  require has_turns_in(roster, waits_for), id < roster.users.size
+  require roster.users[id].first <= step <= roster.users[id].last
+  claim roster.by_step.get(step) == id
+}
