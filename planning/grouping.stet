@@ -14,7 +14,7 @@ type Batch { change: Change, cases: List<Case> }
 type Grouping {
   catalog: read Catalog,
   switch_costs: List<SwitchCost>,
-  spoils: List<List<FixtureId>>,  // For each test, the spoils that add to the cost.
+  spoils: List<List<FixtureId>>,  // For each test, the spoils that add to the cost, by rank.
   current: List<Size>,  // The variant that each shared fixture had last, or will start with.
   ordered: List<Case> = [],
   batches: List<Batch> = [],  // A stack, with the batch that runs next on top.
@@ -30,10 +30,13 @@ pub fn group(catalog: Catalog, take cases: List<Case>) -> List<Case> {
   claim every case: Case { result.count_of(case) == cases.count_of(case) }
 
   spec given = cases
+  costs = switch_costs(catalog)
   var grouping = Grouping {
     catalog,
-    switch_costs: switch_costs(catalog),
-    spoils: catalog.tests.map(entry => lowest_spoils(entry, catalog)),
+    spoils: catalog.tests.map(
+      entry => lowest_spoils(entry, catalog).sorted_by(id => rank(id, costs))
+    ),
+    switch_costs: costs,
     current: List.filled(catalog.fixtures.size, Size(0)),
   }
 
@@ -83,15 +86,14 @@ fn Grouping.place(edit self, take cases: List<Case>, after: Change?) {
 
 // A case's batch has already taken the spoils that weigh as much as `after` into account.
 fn Grouping.costliest_change(self, case: Case, after: Change?) -> Change? {
-  var costliest = @costliest_switch(case).map(pick => Change.switch(pick))
-  for fixture in @spoils[case.test_index] {
-    weight = @weight(:spoil(fixture))
-    if after is some(made) and weight >= @weight(made) { continue }
-    if costliest is some(other) and weight < @weight(other) { continue }
-    costliest = :spoil(fixture)
-  }
+  switch = @costliest_switch(case).map(pick => Change.switch(pick))
+  spoils = @spoils[case.test_index]
+  left = spoils.partition_point(fixture => {
+    not (after is some(made) and @weight(:spoil(fixture)) >= @weight(made))
+  })
 
-  costliest
+  spoil = Change.spoil(spoils[..left].last() else return switch)
+  if switch is some(other) and @weight(other) > @weight(spoil) { other } else { spoil }
 }
 
 fn Grouping.costliest_switch(self, case: Case) -> Pick? {
@@ -99,20 +101,20 @@ fn Grouping.costliest_switch(self, case: Case) -> Pick? {
     @catalog.fixtures[pick.fixture].scope is :shared and pick.variant != @current[pick.fixture]
   })
 
-  switches.max_by(pick => @rank(pick.fixture))
+  switches.max_by(pick => rank(pick.fixture, @switch_costs))
 }
 
 fn Grouping.weight(self, change: Change) -> (Rank, Int) {
   match change {
-    :spoil(fixture) => (@rank(fixture), -1)
-    :switch(pick) => (@rank(pick.fixture), pick.variant)
+    :spoil(fixture) => (rank(fixture, @switch_costs), -1)
+    :switch(pick) => (rank(pick.fixture, @switch_costs), pick.variant)
   }
 }
 
 // A higher rank is replaced less often. No two tie, and a fixture outranks those that depend on it.
 type Rank = (SwitchCost, Int)
 
-fn Grouping.rank(self, fixture: FixtureId) -> Rank { (@switch_costs[fixture], -fixture) }
+fn rank(fixture: FixtureId, costs: [SwitchCost]) -> Rank { (costs[fixture], -fixture) }
 
 // What it costs to replace a fixture, and its tiebreak.
 type SwitchCost = (i128, Size)

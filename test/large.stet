@@ -69,6 +69,12 @@ fn own_devices(count: Size) -> Plan<Int> {
   Plan<Int>.new(declared, tests)
 }
 
+fn many_spoils(count: Size) -> Plan<Int> {
+  names = List.filled_by(count, n => "f{n}")
+  tests = ["t", "u"].map(name => Test { name, needs: names, spoils: names })
+  Plan<Int>.new(names.map(name => shared_fixture(name, 0)), tests)
+}
+
 fn single_user(name: Str) -> Fixture<Int> { Fixture { name, scope: :shared, limit: 1 } }
 
 // The tests that need both instruments keep being passed, since the caller reports one step at a
@@ -163,5 +169,6 @@ fn main() {
   check("each alone", 100_000, () => one_scope(100_000, alone: ["scope"]))
   check("each spoiling", 100_000, () => one_scope(100_000, spoils: ["scope"]))
   check("a device each", 100_000, () => own_devices(100_000))
+  check("many spoils", 2, () => many_spoils(50_000))
   check_passing(100_000)
 }
