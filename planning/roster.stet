@@ -36,12 +36,18 @@ pub data Roster {
 
 // The user whose turn begins with this step.
 pub fn Roster.user_from(self, step: StepId) -> UserId? {
+  proved require @is_sound()
+  claim never panics
+
   id = try @by_step.get(step)
   if @users[id].first == step { id } else { none }
 }
 
 // What has to be free for a step to go. A user's later steps already have their turn.
 pub fn Roster.demand_at(self, step: StepId) -> DemandId {
+  proved require @is_sound()
+  claim never panics
+
   if @user_from(step) is some(id) { @users[id].demand } else { no_demand }
 }
 

@@ -172,6 +172,12 @@ fn Tracker.advance(edit self) -> Turn? {
         prove @dispatcher.presences()[id] is :inside
       }
 
+      // They've all ended, and a failure would have left this step nothing to do.
+      prove every setup in @layout.uses[step] { @statuses[setup] is :succeeded } by {
+        prove @dispatcher.has_ended(setup)
+        cases @layout.kinds[step]
+      }
+
       @statuses[step] = :running
       return :perform(step)
     }
