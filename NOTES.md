@@ -30,13 +30,14 @@ There are none.
 - A setup that fails gets no teardown, so it has to undo its own partial work. If the plan sets that fixture up again for other tests, it's tried again then.
 - A setup that no remaining test needs is left out, even if it doesn't itself depend on a fixture that failed.
 - A cancellation doesn't recall the steps that are out. Their reports count as usual, and a test that had already been skipped keeps its reason.
-- Skipped and canceled steps keep their place in the order. So a teardown may wait for a step that's out and doesn't use its fixture, if a test that was left out would have waited for it.
+- Skipped and canceled steps keep their place in the order. So a teardown may wait for a step that's out or waiting for its turn and doesn't use its fixture, if a test that was left out would have waited for it.
 - A step gets the values of the fixtures in its own `needs`, and not of those under them. It gets the parameters of both.
 - A run needn't notice a step from another run.
 - A fixture's value can't hold a file or a connection.
 - A case is a user of every fixture that it depends on, from when its first step is handed out until its test and its per-test teardowns have all been reported or left out. A shared fixture's setup or teardown is one user of every fixture under it while it's out, and not of its own.
+- Users are counted by fixture, over all its setups and variants. So a case whose per-test teardown is still out counts against a shared fixture that has been replaced meanwhile.
 - A step that's waiting for its turn reserves nothing, so later steps may keep passing it. Of the steps that may go, the earliest in the plan is handed out. A step that's left out needs no turn.
 - A case that spoils a fixture has it alone, is the last on that setup, and begins only when the other cases on that setup are over. A case that's skipped before it has begun is over at once.
 - A spoiled fixture is replaced whatever the test's outcome, even if the test was skipped.
-- Limits and having a fixture alone change neither the dry run nor the cost. Grouping weighs a spoil like a switch of that fixture's variant. Where two fixtures weigh the same, the costlier is the one under the other, or else one that has several variants, or else the one whose first spoiling test is declared later.
+- Limits and having a fixture alone change neither the dry run nor the cost. Grouping weighs a spoil like a switch of that fixture's variant, so a fixture may be spoiled and set up again for each variant of a costlier one. Where two fixtures weigh the same, the costlier is the one under the other, or else one that has several variants, or else the one whose first spoiling test is declared later.
 - A run is a success once it has finished with every test passed and no setup or teardown failed. So a cancellation that cost no test doesn't spoil it, and a run with no tests is a success.

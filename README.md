@@ -70,11 +70,11 @@ A fixture is `:per_test` unless you make it `:shared`, and costs 1 unless you sa
 
 | Call | What it does |
 |-|-|
-| `Plan.new(fixtures, tests)` | Makes a plan, or fails with a `Refusal` for a cycle, a missing fixture, a shared fixture that needs a per-test one, or a repeated name. An optional `max_cases` also refuses a plan with more cases than that. |
+| `Plan.new(fixtures, tests)` | Makes a plan, or fails with a `Refusal` for a cycle, a missing fixture, a shared fixture that needs a per-test one, a repeated name, or a wrong `limit`, `alone` or `spoils`. An optional `max_cases` also refuses a plan with more cases than that. |
 | `plan.actions()` | Lists the steps in order, as for a dry run. |
 | `plan.cost()` | Adds up the costs of the setups. |
 
-Only one variant of a shared fixture is up at a time, so the order of the cases matters. The fixture that costs most to switch, counting the shared ones that depend on it, goes through its variants once. Within each of those, the same is done for the next costliest, starting from the variant that it already has. Cases that tie stay in the order declared. That's repeatable, but may miss the cheapest order.
+Only one variant of a shared fixture is up at a time, so the order of the cases matters. The fixture that costs most to switch, counting the shared ones that depend on it, goes through its variants once. Within each of those, the same is done for the next costliest, starting from the variant that it already has. A spoil weighs as much as a switch of that fixture, so the cases that spoil the costliest one come after its other cases in each variant. Cases that tie stay in the order declared. That's repeatable, but may miss the cheapest order.
 
 A plan's size grows with the fixtures that each case depends on, directly or not, and with the parameters that each step lists. `max_cases` limits neither: 10,000 tests on a chain of 1,000 fixtures take about 1 GB. If the declarations aren't your own, plan them in `tasks.isolated` with a memory limit.
 
@@ -89,13 +89,44 @@ A plan's size grows with the fixtures that each case depends on, directly or not
 | `run.summary()` | Each case's outcome, and the setups and teardowns that failed. |
 
 - **Keep going until `:finished`,** even after `cancel`, since that's how the teardowns reach you. Report a step that you interrupted as failed. If a step may panic, perform it in `tasks.isolated`, so that you can still report it.
-- **To run steps at the same time,** take several before you report them. On `:wait`, ask again after the next report. Tests that are out together may share a fixture, so take one step at a time if they mustn't. tests/workers.tests shows a pool of tasks.
+- **To run steps at the same time,** take several before you report them. On `:wait`, ask again after the next report. Tests that are out together may share a fixture, unless they're declared to take turns. tests/workers.tests shows a pool of tasks.
 - **Values are shared and read-only,** and needn't be copyable. They can't hold anything that has a cleanup, such as an open file or a connection. Keep that, or any resource that steps change or use up, in a table of your own, and make its key the value.
 - **Report each step to the run that it came from.** Two runs of one plan can't tell each other's steps apart, so a mix-up can give a wrong summary, or a teardown while a test is still running.
 
+## Taking turns
+Three optional declarations make sharing safe for tests that do more than read.
+
+```stet
+const declared: List<Fixture<Int>> = [
+  Fixture { name: "db", scope: :shared, cost: 50 },
+  Fixture { name: "seed", needs: ["db"], scope: :shared, cost: 20 },
+  Fixture { name: "browser", limit: 3 },
+]
+
+const tests: List<Test> = [
+  Test { name: "wipe", needs: ["seed"], spoils: ["db"] },
+  Test { name: "migrate", needs: ["db"], alone: ["db"] },
+  Test { name: "search", needs: ["seed", "browser"] },
+]
+```
+Here nothing else uses `db` while `migrate` runs, and `wipe` waits until the other two are over, so `db` is only set up once.
+
+| Declaration | What it does |
+|-|-|
+| `limit` | The fixture never has more users than that at once. For a per-test fixture, that's over all of its setups. |
+| `alone` | While one of the test's cases is a user of these fixtures, they have no other. |
+| `spoils` | The test has these alone. Each of its cases is the last on that setup, and begins once the others are over. Whatever its outcome, the fixture and the shared ones above it are then torn down, and set up afresh if they're needed. |
+
+- **A case is a user** of every fixture that it depends on, from when its first per-test setup or its test is handed out until its test and its per-test teardowns have all been reported or left out. A shared fixture's setup or teardown is one user of every fixture under it while it's out.
+- **A step that's waiting for its turn reserves nothing.** `next` hands out the earliest step that may go, so later ones can pass it.
+- **Only `spoils` changes the dry run and the cost.**
+- **`alone` and `spoils` name shared fixtures that the test depends on,** directly or not. Any other name is refused as `:exclusive_missing`, `:exclusive_per_test` or `:exclusive_unused`, and a limit below 1 as `:limit_below_one`.
+
+Waiting costs little, even for 100,000 tests. It costs most when tests keep being passed on two busy fixtures and each needs a different limited one as well, since every such combination is tried again after a report. With 1,000 combinations, 100,000 tests take about 5 seconds.
+
 ## What's proved
 Of `Plan.new`, for any declarations:
-- It never accepts a cycle, a missing fixture, a shared fixture that needs a per-test one, or a repeated name. If it refuses for one of those, the fault that it names is really there. For a cycle, that's checked on each refusal.
+- It never accepts a cycle, a missing fixture, a shared fixture that needs a per-test one, a repeated name, a limit below 1, or a test that spoils or has alone a fixture that's missing, per-test or not one that it depends on. If it refuses for one of those, the fault that it names is really there. For a cycle, that's checked on each refusal.
 - The plan has one case for each combination of each test's variants, and no others.
 - A step's inputs are the fixtures in its declaration's `needs`, with none missing and none extra. A test *uses* one setup of each fixture that it depends on, directly or not, and no others. A setup or a teardown uses those of its inputs.
 - A step's parameters are declared variants, and the setups that it uses have the same ones.
@@ -108,24 +139,31 @@ Of `Run`, for every order of reports, failures and cancellation:
 - A teardown isn't handed out while any test, setup or teardown that uses its fixture is out or still to come.
 - A step is only handed out if the setups that it uses succeeded. It has the plan's name and parameters, and the values that those setups reported for its inputs. A teardown has its own setup's value too.
 - A test is only left out if one of its setups failed, or the run was canceled. After a cancellation, only teardowns are handed out.
-- `next` always answers, and only says to wait while a step is out.
+- `next` always answers, and only says to wait while a step is out. So taking turns never leaves a caller stuck.
 - The summary has every case's outcome and every failed setup and teardown, with the errors that were reported. It's a success just when the run is over, every case passed and no step failed.
 
 proved.stet joins the two, for a caller that holds any number of steps at once.
 
+All of that holds with `limit`, `alone` and `spoils` too. For those, the planner makes a list of users, with the steps of each, the fixtures that it uses and how, and those fixtures' limits. **Making that list from your declarations is only tested.** Going by the list, it's proved that:
+- A user is counted from when any of its steps is handed out until they've all been reported or left out.
+- No fixture has more users than its limit, or another user while a case has it alone.
+- A spoiling case only begins once every other case on that setup is over, or has been skipped and won't begin.
+
 **Where the proofs stop.** They assume that memory doesn't run out, and that the claims of Stet's `graph` and standard libraries hold. Generic code is proved for the types that this package tries it with. Your own program's first `stet prove` or release proves some of it again for your types, which takes a minute or so.
 
 ## What's checked at run time
-- `Plan.new` checks that the planner never uses a fixture after its teardown, and `Run.new` that every setup has one. The proofs rest on those checks. They aren't proved to pass, so a bug in the planner could panic there, but only before anything is set up.
+- `Plan.new` checks that the planner never uses a fixture after its teardown, and `Run.new` that every setup has one. `Run.new` also checks that the list of users fits the steps: a case that has begun only waits for its own steps, and a spoiling case is the last that's listed on its setup. The proofs rest on those checks. They aren't proved to pass, so a bug in the planner could panic there, but only before anything is set up.
 - A report checks that a step of its number and kind is out, and panics if not. That catches some steps that are given to the wrong run, but not all.
 
 ## What's only tested
 - That planning comes back with a plan or a refusal, and that `max_cases` refuses no more and no less than it should.
 - The order that grouping chooses, and that it's repeatable, though the compiler does see to it that planning can't read a clock or anything else outside.
 - That a shared fixture is reused, that its variants never overlap, and just when each fixture is set up and torn down.
-- That `next` doesn't say to wait while a step is ready.
+- That `next` hands out the earliest step that may go, and doesn't say to wait while one may.
+- That a spoiled fixture is replaced, and that nothing is set up on it once the spoiling case has begun.
+- That `limit` and `alone` change neither the dry run nor the cost.
 - How planning's time and memory grow.
 - `plan.actions()`, `plan.cost()`, `param`, and how things print.
 - That code which drops a step, reports one twice or copies a run doesn't compile. test/misuse.sh gives such code to the compiler.
 
-Besides examples, random suites are run with random overlaps, failures and cancellations, and audited against a separate model. test/large.stet plans and runs suites of up to 200,000 cases or 100,000 fixtures, each in a few seconds at most. test/parameters.stet checks that parameters add little to planning's time.
+Besides examples, random suites are run with random overlaps, failures and cancellations, and audited against a separate model. A second model predicts every answer of `next`. test/large.stet plans and runs suites of up to 200,000 cases or 100,000 fixtures, each in a few seconds at most. test/parameters.stet checks that parameters add little to planning's time.

@@ -88,3 +88,29 @@ test "a spoiling case doesn't wait for the other setups of a case that was skipp
     expect caller.botch("set up broken") == "test wipe, wait"
   })
 }
+
+test "README.md's three declarations work together" {
+  tests = [
+    spoiler("wipe", "db"),
+    Test { name: "migrate", needs: ["db"], alone: ["db"] },
+    Test { name: "search", needs: ["seed", "browser"] },
+  ]
+
+  _ = play(seeded + [Fixture<Int> { name: "browser", limit: 3 }], tests, caller => {
+    steps = [
+      "set up db",
+      "test migrate",
+      "set up seed",
+      "set up browser",
+      "test search",
+      "tear down browser",
+      "test wipe",
+      "tear down seed",
+      "tear down db",
+    ]
+
+    expect caller.take_steps() == "{steps[0]}, wait"
+    for at in 1..steps.size { expect caller.pass(steps[at - 1]) == "{steps[at]}, wait" }
+    expect caller.pass("tear down db") == "finished"
+  })
+}
