@@ -150,6 +150,24 @@ pub fn Tracker.next(edit self) -> Turn {
 // Takes one step from the schedule, or else from the lobby. Returns none if it held or skipped that
 // step. The schedule comes first, since a step that's skipped there may end a turn.
 fn Tracker.advance(edit self) -> Turn? {
+  claim terminates
+  claim never panics
+  claim identical(@layout, old @layout) and @is_canceled == old @is_canceled
+  claim match result {
+    some(:perform(step)) =>
+      step < @statuses.size and old @statuses[step] is :pending and @statuses[step] is :running
+    some(:wait) => any status in @statuses { status is :running }
+    some(:finished) => every status in @statuses { status is not :pending | :running }
+    none => @work_left() < (old self).work_left()
+  }
+
+  claim if @is_canceled and result is some(:perform(step)) { @layout.kinds[step] is :teardown(_) }
+  claim every step in 0..@statuses.size {
+    result == :perform(step)
+      or @statuses[step] == old @statuses[step]
+      or (old @statuses[step] is :pending and @statuses[step] is :unneeded)
+  }
+
   ready = @dispatcher.start_next()
   if ready is some(step) and must_hold(step, @layout, @statuses, @dispatcher) {
     @dispatcher.hold(step)
@@ -172,12 +190,7 @@ fn Tracker.advance(edit self) -> Turn? {
         prove @dispatcher.presences()[id] is :inside
       }
 
-      // They've all ended, and a failure would have left this step nothing to do.
-      prove every setup in @layout.uses[step] { @statuses[setup] is :succeeded } by {
-        prove @dispatcher.has_ended(setup)
-        cases @layout.kinds[step]
-      }
-
+      proof needed_step_has_setups(old self, step)
       @statuses[step] = :running
       return :perform(step)
     }
@@ -335,6 +348,8 @@ spec fn Tracker.agrees_with_schedule(self, step: Int) -> Bool {
 
 // Each step has to be started, and then ended.
 spec fn Tracker.work_left(self) -> Int {
+  claim result >= 0
+
   2 * @dispatcher.schedule.unended_count() + @statuses.size - @dispatcher.schedule.started_count
 }
 

@@ -26,3 +26,11 @@ proof fn has_step(roster: Roster, waits_for: [List<StepId>], id: UserId, step: S
   require roster.users[id].first <= step <= roster.users[id].last
   claim roster.by_step.get(step) == id
 }
+
+// If one of a step's setups had failed or been left out, no case would be left to need the step.
+proof fn needed_step_has_setups(tracker: Tracker, step: StepId) {
+  require step < tracker.statuses.size
+  require tracker.statuses[step] is :pending, is_needed(step, tracker.layout, tracker.statuses)
+  require every earlier in tracker.layout.waits_for[step] { tracker.dispatcher.has_ended(earlier) }
+  claim every setup in tracker.layout.uses[step] { tracker.statuses[setup] is :succeeded }
+}
