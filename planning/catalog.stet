@@ -287,12 +287,9 @@ fn test_entries(
       any at in 0..done { tests[at].name == name }
     }
 
-    invariant every at in 0..done { names.has(tests[at].name) }
     invariant entries.size == done and every at in 0..done {
       has_right_uses(entries[at], fixtures) and is_entry_of(entries[at], tests[at], fixtures)
     }
-
-    invariant tests[..done].all_distinct(user => user.name)
 
     if not names.add(declared.name) { fail Refusal.duplicate_test(declared.name) }
     needs = resolve(declared.name, declared.needs, positions).map(position => ids[position])

@@ -75,9 +75,6 @@ fn Grouping.place(edit self, take cases: List<Case>, after: Change?) {
   var batches = List<Batch>()
   for change, held in take waiting { batches.push(Batch { change, cases: held }) }
   prove batches.map(batch => batch.cases) == all_waiting
-  prove every case: Case {
-    count_in(batches, case) == all_waiting.sum(held => held.count_of(case))
-  }
 
   batches.sort_by(batch => @weight(batch.change))
   batches.reverse()

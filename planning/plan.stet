@@ -59,7 +59,6 @@ pub fn Plan.new(
     needs_are_declared(plan, step, fixtures, tests)
   }
 
-  prove every step in 0..plan.steps.subjects.size { has_declared_variants(plan, step, fixtures) }
   plan
 }
 

@@ -65,7 +65,6 @@ pub fn Occupancy.new(take roster: Roster) -> Occupancy {
   }
 
   for id in 0..occupancy.presences.size {
-    invariant identical(occupancy.roster, old roster)
     invariant every other, presence in occupancy.presences {
       presence == if other < id { :expected } else { :gone }
     }
@@ -224,10 +223,6 @@ pub proof fn earliest_has_room(occupancy: Occupancy, id: UserId) {
   prove every resource in 0..occupancy.loads.size {
     if occupancy.roster.access(id, resource) is some(:last) {
       occupancy.loads[resource].awaited == 0
-    }
-  } by {
-    prove every other, presence in occupancy.presences {
-      presence is :gone or not is_awaited(other, resource, occupancy.roster)
     }
   }
 }

@@ -43,8 +43,6 @@ proof fn idle_means_ended(dispatcher: Dispatcher, count: Int) {
     if dispatcher.roster().user_from(count - 1) is some(id) {
       earliest_has_room(dispatcher.lobby.occupancy, id)
     }
-
-    prove not dispatcher.lobby.waiting.has(count - 1)
   }
 }
 

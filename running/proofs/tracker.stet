@@ -9,15 +9,11 @@ proof fn needed_user_is_not_gone(tracker: Tracker, id: UserId, step: StepId) {
   claim tracker.dispatcher.presences()[id] is not :gone
 
   user = tracker.dispatcher.roster().users[id]
-  prove user.first <= step <= user.last
-  prove not tracker.dispatcher.has_ended(step)
   prove step == user.last or user.encloses(step, tracker.layout.waits_for)
   prove not tracker.dispatcher.has_ended(user.last)
   prove user.is_served_by(step, tracker.layout)
   if user.case is not none and tracker.layout.kinds[step] is :teardown(setup) {
-    prove user.first <= setup < step
     has_step(tracker.dispatcher.roster(), tracker.layout.waits_for, id, setup)
-    prove tracker.was_handed_out(setup)
   }
 }
 
