@@ -1,7 +1,8 @@
 # Notes
 
 ## Open questions
-There are none.
+- **What if a late fixture's last setup stands on a fixture that the plan sets up again afterwards?** Say late `cloud` needs `account`, and a later test needs `account` in another variant, or afresh after a spoil. A late fixture's last teardown is meant to wait for every test. But this one needs its `account`, which has to go before the next is set up, and the mark may not change the setups or the order of the cases. So that teardown stays where it is without the mark, and **tests may still be to run when it's handed out.** Putting it off would take two setups of `account` up at once, or another order of cases. Is one of those wanted, or a refusal?
+- **Should the fixtures under a late one stay up for it, even if they aren't marked?** The other steps are meant to keep their order, but a late teardown needs its inputs (rules 2 and 3). So their teardowns move too.
 
 ## Rules that must always hold
 1. Everything that was successfully set up is torn down exactly once, through failures and cancellation, and nothing else is torn down.
@@ -15,14 +16,16 @@ There are none.
 9. Code that drops a step, or reports one twice, doesn't compile.
 10. No fixture ever has more users than its limit, or another user while a case has it alone.
 11. Once a spoiling case has begun, only that case and teardowns use the spoiled setup.
+12. A late fixture's last teardown is never handed out while a test is out or still to run, unless a fixture under it has to be replaced first (see the open questions).
+13. Marking a fixture late changes neither the setups, the order of the cases nor the cost.
 
 ## Other rules
 - Every declaration is checked, including fixtures that no test needs. If there are several faults, one is reported.
 - Two fixtures, or two tests, can't have the same name. A test and a fixture can. Names are compared exactly.
 - A name that's listed twice counts once, whether it's needed, had alone or spoiled.
-- A test is refused if a fixture that it has alone or spoils is missing, is per-test, or isn't one that it depends on. The first of those that applies is reported. A limit below 1 is refused too.
+- A test is refused if a fixture that it has alone or spoils is missing, is per-test, or isn't one that it depends on. The first of those that applies is reported. A limit below 1 is refused too, and so is a per-test fixture that's late.
 - A fixture with an empty list of variants takes no parameter, and its tests run once. Variants are told apart by position, so two equal ones give two cases.
-- In a plan, a fixture is set up just before the first test that uses it and torn down just after the last. Fixtures that end together are torn down in the reverse of the order that they were set up in. A caller who takes several steps at once may get a later step sooner, if it's ready.
+- In a plan, a fixture is set up just before the first test that uses it and torn down just after the last, unless its teardown moves to the end. Fixtures that end together are torn down in the reverse of the order that they were set up in. A caller who takes several steps at once may get a later step sooner, if it's ready.
 - A test's per-test fixtures aren't set up until all of its shared ones are, even those that they don't need.
 - One variant of a shared fixture is up at a time. A variant may be set up again later in a run, and each of those setups has its own teardown.
 - When a shared fixture changes variant or is spoiled, the shared fixtures that depend on it are torn down first, and set up again if they're still needed.
@@ -40,4 +43,6 @@ There are none.
 - A case that spoils a fixture has it alone, is the last on that setup, and begins only when the other cases on that setup are over. A case that's skipped before it has begun is over at once.
 - A spoiled fixture is replaced whatever the test's outcome, even if the test was skipped.
 - Limits and having a fixture alone change neither the dry run nor the cost. Grouping weighs a spoil like a switch of that fixture's variant, so a fixture may be spoiled and set up again for each variant of a costlier one. Where two fixtures weigh the same, the costlier is the one under the other, or else one that has several variants, or else the one whose first spoiling test is declared later.
+- The teardown of a late fixture's last setup moves to the end of the plan, along with those of the setups under it. They come after the last case's other teardowns, in the reverse of the order of their setups. That's the last setup in the plan, even if a run leaves it out.
+- In a run, a teardown that moved waits until every test has been reported or left out. For that wait, a test is left out as soon as it's skipped or canceled. Otherwise it waits for just what any teardown would.
 - A run is a success once it has finished with every test passed and no setup or teardown failed. So a cancellation that cost no test doesn't spoil it, and a run with no tests is a success.
