@@ -18,6 +18,7 @@ pub data Fixture<Param: Copy + Owned> {
   cost: Cost = 1,
   scope: Scope = :per_test,
   limit: Int? = none,  // The most users that it can have at once.
+  late: Bool = false,  // Whether a shared fixture's last teardown waits until the tests are over.
 }
 
 // `alone` and `spoils` name shared fixtures that the test depends on, directly or not.
@@ -41,6 +42,7 @@ pub type Refusal =
   | exclusive_missing(Need)
   | exclusive_per_test(Need)
   | exclusive_unused(Need)
+  | late_per_test(Text)
 
 // `user` is the test or the fixture that names `fixture`.
 pub data Need { user: Text, fixture: Text }
@@ -61,6 +63,7 @@ Refusal is Shown {
       :exclusive_missing(need) => not_exclusive(need, "no fixture has that name")
       :exclusive_per_test(need) => not_exclusive(need, "that fixture is per-test")
       :exclusive_unused(need) => not_exclusive(need, "it doesn't depend on that fixture")
+      :late_per_test(name) => "{name} is per-test, but only a shared fixture can be late"
     }
   }
 }
@@ -128,6 +131,7 @@ pub fn Catalog.new<Param: Copy + Owned>(fixtures: [Fixture<Param>], tests: [Test
 
   catalog = Catalog { tests: test_entries(tests, entries, positions, ids), fixtures: entries }
   check_limits(fixtures)
+  check_late_marks(fixtures)
   check_exclusives(catalog, fixtures, tests, positions)
   catalog
 }
@@ -321,6 +325,20 @@ fn check_limits<Param: Copy + Owned>(fixtures: [Fixture<Param>]) {
 
   for fixture in fixtures {
     if fixture.limit is some(limit) and limit < 1 { fail Refusal.limit_below_one(fixture.name) }
+  }
+}
+
+fn check_late_marks<Param: Copy + Owned>(fixtures: [Fixture<Param>]) {
+  claim if fails refusal {
+    refusal is :late_per_test(_) and is_fault(refusal, fixtures, [])
+  }
+
+  claim if succeeds {
+    every fixture in fixtures { not fixture.late or fixture.scope is :shared }
+  }
+
+  for fixture in fixtures {
+    if fixture.late and fixture.scope is :per_test { fail Refusal.late_per_test(fixture.name) }
   }
 }
 

@@ -34,6 +34,9 @@ pub spec fn is_fault<Param: Copy + Owned>(
     :exclusive_unused(need) => any user in tests {
       wants_to_itself(user, need) and not depends_on(user, need.fixture, fixtures)
     }
+    :late_per_test(name) => any fixture in fixtures {
+      fixture.name == name and fixture.late and fixture.scope is :per_test
+    }
   }
 }
 

@@ -82,3 +82,11 @@ test "a limit below 1 is refused, even if no test needs the fixture" {
   expect Plan<Int>.new([Fixture { ..low, limit: each(1, Int.max_value()) }], []) succeeds
   expect "{Refusal.limit_below_one("scope")}" == "scope has a limit below 1"
 }
+
+test "a per-test fixture can't be late, even if no test needs it" {
+  tx = Fixture<Int> { name: "tx", late: true }
+  tests = [Test { name: "t", needs: if each(false, true) { ["tx"] } else { [] } }]
+  expect Plan<Int>.new([tx], tests) fails :late_per_test("tx")
+  expect Plan<Int>.new([Fixture { ..tx, scope: :shared }], tests) succeeds
+  expect "{Refusal.late_per_test("tx")}" == "tx is per-test, but only a shared fixture can be late"
+}
