@@ -83,6 +83,7 @@ pub data FixtureEntry {
   cost: Cost,
   scope: Scope,
   limit: Int?,
+  late: Bool,
 }
 
 // `uses` has the fixtures that the test needs, directly or through others, in the catalog's order.
@@ -127,6 +128,7 @@ pub fn Catalog.new<Param: Copy + Owned>(fixtures: [Fixture<Param>], tests: [Test
     cost: fixtures[position].cost,
     scope: fixtures[position].scope,
     limit: fixtures[position].limit,
+    late: fixtures[position].late,
   })
 
   catalog = Catalog { tests: test_entries(tests, entries, positions, ids), fixtures: entries }

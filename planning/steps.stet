@@ -2,6 +2,7 @@
 
 import ./cases { Case, Pick, are_in_range, is_case, is_combination, is_consistent, is_subset }
 import ./catalog { Catalog, FixtureId }
+import ./lateness { moved_teardowns }
 import ./layout { Layout, StepId }
 import ./lifetimes { Lifetime, LifetimeId, Usage, are_right, is_usage_of, share_fixtures }
 
@@ -15,14 +16,16 @@ pub type Source = fixture(FixtureId) | test(Size) | nothing
 pub data Steps { layout: Layout = Layout.new(), subjects: List<Subject> = [], cost: i128 = 0 }
 
 // Each fixture is set up just before the first case that uses it, and torn down just after the
-// last. If any fixture is contested, there's a join just before a case's per-test setups and
-// another just after its per-test teardowns. A run begins and ends the case's turn at those.
+// last, unless its teardown moves to the end. If any fixture is contested, there's a join just
+// before a case's per-test setups and another just after its per-test teardowns. A run begins and
+// ends the case's turn at those.
 pub fn lay_out(catalog: Catalog, cases: [Case]) -> Steps {
   proved require every case in cases { is_case(case, catalog) }
   claim result.follow(catalog) and result.keep_tests_apart(catalog)
   claim every case: Case { result.count_of(case) == cases.count_of(case) }
 
   sharing = share_fixtures(catalog, cases)
+  is_moved = moved_teardowns(catalog, sharing.lifetimes)
   has_turns = not catalog.contested().is_empty()
   var builder = Builder { catalog, lifetimes: sharing.lifetimes }
   for position, case in cases {
@@ -31,9 +34,16 @@ pub fn lay_out(catalog: Catalog, cases: [Case]) -> Steps {
     builder.add_case(case, usage)
     last_of_turn = if has_turns { builder.first_per_test(usage) } else { none }
     for id in reverse usage.uses.sorted() {
-      if sharing.lifetimes[id].last_case == position { builder.add_teardown(id) }
+      if sharing.lifetimes[id].last_case == position and not is_moved[id] {
+        builder.add_teardown(id)
+      }
+
       if id == last_of_turn { builder.join_since(builder.setups[id]) }
     }
+  }
+
+  for id in reverse 0..is_moved.size {
+    if is_moved[id] { builder.add_teardown(id) }
   }
 
   take builder.steps

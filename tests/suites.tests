@@ -1,6 +1,6 @@
 // Random declarations, and what SPEC.md says they mean, worked out without the package's help.
 
-import fixtures { Choice, Fixture, Instance, Test }
+import fixtures { Action, Choice, Fixture, Instance, Test }
 import random
 
 pub data Suite { declared: List<Fixture<Int>>, tests: List<Test> }
@@ -54,6 +54,12 @@ pub fn random_suite_of_kind(edit rng: random.Rng, is_contested: Bool) -> Suite {
   if is_contested { random_contested_suite(edit rng) } else { random_suite(edit rng) }
 }
 
+pub fn Suite.mark_some_late(edit self, edit rng: random.Rng) {
+  for edit fixture in @declared {
+    fixture.late = fixture.scope is :shared and rng.below(2) == 0
+  }
+}
+
 fn random_needs(allowed: [Fixture<Int>], edit rng: random.Rng) -> List<Text> {
   var needs = List<Text>()
   for _ in 0..rng.below(4) {
@@ -101,6 +107,26 @@ pub fn Suite.instances(self, name: Str) -> List<Instance<Int>> {
 // Whether `user` depends on this fixture, in these variants.
 pub fn Suite.depends_on(self, user: Instance<Int>, fixture: Instance<Int>) -> Bool {
   @closure(user.name).has(fixture.name) and fixture.choices.all(choice => user.choices.has(choice))
+}
+
+// Finds the teardowns in a dry run that belong at its end, and lists them in the order they belong
+// in.
+pub fn Suite.moved_teardowns(self, actions: [Action<Int>]) -> List<Int> {
+  var last_setups = Map<Text, Int>(), last_teardowns = Map<Text, Int>()
+  for at, action in actions {
+    if action is :setup(fixture) { last_setups[fixture.name] = at }
+    if action is :teardown(fixture) { last_teardowns[fixture.name] = at }
+  }
+
+  var names = Set<Text>()
+  for name, setup in last_setups {
+    needed = @closure(name)
+    if @fixture(name).late and needed.all(other => last_setups[other] <= setup) {
+      names.add_all(needed)
+    }
+  }
+
+  names.keys().sorted_by(name => -last_setups[name]).map(name => last_teardowns[name])
 }
 
 // Identifies an instance, whatever order its choices are in.

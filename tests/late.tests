@@ -1,0 +1,115 @@
+import fixtures { Action, Fixture, Plan, Test }
+import random
+import ./suites { random_suite_of_kind }
+
+const cloud = Fixture<Int> { name: "cloud", cost: 50, scope: :shared, late: true }
+const cache = Fixture<Int> { name: "cache", scope: :shared }
+const account = Fixture<Int> { name: "account", scope: :shared }
+const rig = Fixture<Int> { name: "rig", variants: [1, 2], cost: 100, scope: :shared }
+
+// Tests named a, b and so on, with these needs.
+fn needing(needs: [List<Text>]) -> List<Test> {
+  List.filled_by(needs.size, at => Test { name: ["a", "b", "c"][at], needs: needs[at] })
+}
+
+fn listing<Param: Copy + Owned + Shown>(plan: Plan<Param>) -> Text {
+  plan.actions().map(action => "{action}").join(", ")
+}
+
+test "a late teardown comes after the last case's other teardowns, and costs the same" {
+  tests = needing([["cloud"], ["cache"]])
+  plan = Plan<Int>.new([cloud, cache], tests)
+  expect listing(plan)
+    == "set up cloud, test a, set up cache, test b, tear down cache, tear down cloud"
+  expect plan.cost() == 51
+  expect Plan<Int>.new([Fixture { ..cloud, late: false }, cache], tests).cost() == 51
+}
+
+test "late teardowns come in the reverse of the order of their setups" {
+  plan =
+    Plan<Int>.new([cloud, Fixture { ..cache, late: true }], needing([["cloud"], ["cache"], []]))
+  expect listing(plan)
+    == "set up cloud, test a, set up cache, test b, test c, tear down cache, tear down cloud"
+}
+
+test "a fixture above a late one is torn down as early as ever" {
+  seed = Fixture<Int> { name: "seed", needs: ["cloud"], scope: :shared }
+  expect listing(Plan<Int>.new([cloud, seed], needing([["seed"], []])))
+    == "set up cloud, set up seed, test a, tear down seed, test b, tear down cloud"
+}
+
+test "only the teardown of a late fixture's last variant moves" {
+  declared: List<Fixture<Text>> = [
+    Fixture { name: "cloud", variants: ["eu", "us"], cost: 50, scope: :shared, late: true },
+    Fixture { name: "rig", variants: ["old", "new"], cost: 100, scope: :shared },
+  ]
+
+  plan = Plan<Text>.new(declared, needing([["cloud"], ["rig"]]))
+  expect listing(plan)
+    == "set up cloud[cloud=eu], test a[cloud=eu], tear down cloud[cloud=eu], "
+      + "set up rig[rig=old], test b[rig=old], tear down rig[rig=old], "
+      + "set up cloud[cloud=us], test a[cloud=us], "
+      + "set up rig[rig=new], test b[rig=new], tear down rig[rig=new], tear down cloud[cloud=us]"
+  expect plan.cost() == 300
+}
+
+test "only the teardown after a late fixture's last spoil moves" {
+  var tests = needing([["cloud"], ["cloud"], ["cache"]])
+  for edit declared in tests { declared.spoils = declared.needs }
+  expect listing(Plan<Int>.new([cloud, Fixture { ..cache, cost: 100 }], tests))
+    == "set up cloud, test a, tear down cloud, set up cloud, test b, "
+      + "set up cache, test c, tear down cache, tear down cloud"
+}
+
+test "the fixtures under a late one stay up for its teardown, however far down" {
+  declared = [
+    Fixture { ..cloud, needs: ["account"] },
+    Fixture { ..account, needs: ["cache"] },
+    cache,
+  ]
+
+  expect listing(Plan<Int>.new(declared, needing([["cloud"], []])))
+    == "set up cache, set up account, set up cloud, test a, test b, "
+      + "tear down cloud, tear down account, tear down cache"
+}
+
+test "a late teardown stays where it is if a fixture under it has yet to switch" {
+  // The rig goes back to its first variant once the lab has switched.
+  others = [rig, Fixture { ..rig, name: "lab", cost: 500 }]
+  on_rig = Fixture { ..cloud, needs: ["rig"] }
+  tests = needing([["cloud"], ["rig", "lab"]])
+  steps = listing(Plan<Int>.new(others + [on_rig], tests))
+  expect steps.contains("test a[rig=2], tear down cloud[rig=2], test b")
+  expect steps == listing(Plan<Int>.new(others + [Fixture { ..on_rig, late: false }], tests))
+}
+
+test "a late teardown moves past a spoil under it, unless that fixture is set up again" {
+  declared = [Fixture { ..cloud, needs: ["account"] }, account]
+  var tests = needing([["cloud"], ["account"], ["account"]])
+  for at in 1..3 { tests[at].spoils = ["account"] }
+  expect listing(Plan<Int>.new(declared, tests[..2]))
+    == "set up account, set up cloud, test a, test b, tear down cloud, tear down account"
+  expect listing(Plan<Int>.new(declared, tests))
+    == "set up account, set up cloud, test a, tear down cloud, test b, tear down account, "
+      + "set up account, test c, tear down account"
+}
+
+test "marking fixtures late moves their teardowns to the end, and changes nothing else" (
+  seed: u64,
+) {
+  var rng = random.new(seed)
+  var suite = random_suite_of_kind(edit rng, is_contested: each(false, true))
+  unmarked = Plan<Int>.new(suite.declared, suite.tests)
+  suite.mark_some_late(edit rng)
+
+  actions = unmarked.actions()
+  moved = suite.moved_teardowns(actions)
+  var expected = List<Action<Int>>()
+  for at, action in actions {
+    if not moved.has(at) { expected.push(action) }
+  }
+
+  plan = Plan<Int>.new(suite.declared, suite.tests)
+  expect plan.actions() == expected + moved.map(at => actions[at])
+  expect plan.cost() == unmarked.cost()
+}
