@@ -18,6 +18,8 @@ pub type Layout {
   pub readonly waits_for: List<List<StepId>> = [],
   // A setup's teardown, once that has been added.
   pub readonly teardowns: List<StepId?> = [],
+  // A join that a run holds until the tests are over. The teardowns after it wait for it.
+  pub readonly barrier: StepId? = none,
 }
   claim @uses.size == @kinds.size and @users.size == @kinds.size
   claim @waits_for.size == @kinds.size and @teardowns.size == @kinds.size
@@ -67,6 +69,14 @@ pub type Layout {
     }
   }
 
+  // The barrier comes after every case, and no teardown after it can get past it.
+  claim if @barrier is some(barrier) {
+    barrier < @kinds.size and @kinds[barrier] is :join and every step in barrier..@kinds.size {
+      @kinds[step] is not :case
+        and (if @kinds[step] is :teardown(_) { @waits_for[step].has(barrier) })
+    }
+  }
+
 pub fn Layout.new() -> Layout { Layout {} }
 
 // Adds a setup, which also waits for the step `after` but doesn't depend on how that ends.
@@ -94,8 +104,16 @@ pub fn Layout.add_join(edit self, steps: [StepId]) -> StepId {
   step
 }
 
+// The barrier doesn't list the cases in `waits_for`. One that's left out keeps its place in the
+// order, and could hold the barrier up behind an unrelated teardown.
+pub fn Layout.add_barrier(edit self) {
+  require @barrier is none
+
+  @barrier = @add_join([])
+}
+
 pub fn Layout.add_case(edit self, uses: [StepId]) -> StepId {
-  require uses.all(setup => @is_up(setup)), @includes_indirect_uses(uses)
+  require uses.all(setup => @is_up(setup)), @includes_indirect_uses(uses), @barrier is none
 
   step = @kinds.size
   add_user(edit @users, uses)
@@ -113,6 +131,7 @@ pub fn Layout.add_teardown(edit self, setup: StepId) -> StepId {
   step = @kinds.size
   uses = @uses[setup]
   @waits_for.push(uses + [setup] + @users[setup])
+  if @barrier is some(barrier) { @waits_for[step].push(barrier) }
   add_user(edit @users, uses)
   @kinds.push(:teardown(setup))
   @uses.push(uses)

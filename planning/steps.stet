@@ -12,6 +12,8 @@ pub data Subject { source: Source, name: Text, picks: List<Pick>, inputs: List<S
 // Where a subject is in the catalog. A join is about nothing.
 pub type Source = fixture(FixtureId) | test(Size) | nothing
 
+const no_subject = Subject { source: :nothing, name: "", picks: [], inputs: [] }
+
 // There's a subject for each step. The cost is that of all the setups.
 pub data Steps { layout: Layout = Layout.new(), subjects: List<Subject> = [], cost: i128 = 0 }
 
@@ -42,6 +44,7 @@ pub fn lay_out(catalog: Catalog, cases: [Case]) -> Steps {
     }
   }
 
+  if is_moved.has(true) { builder.add_barrier() }
   for id in reverse 0..is_moved.size {
     if is_moved[id] { builder.add_teardown(id) }
   }
@@ -110,8 +113,13 @@ fn Builder.add_join(edit self, steps: [StepId]) -> StepId {
 
   // allow(slow-guard): the layout's proofs rest on this check of the steps.
   join = @steps.layout.add_join(steps)
-  @steps.subjects.push(Subject { source: :nothing, name: "", picks: [], inputs: [] })
+  @steps.subjects.push(no_subject)
   join
+}
+
+fn Builder.add_barrier(edit self) {
+  @steps.layout.add_barrier()
+  @steps.subjects.push(no_subject)
 }
 
 fn Builder.add_setup(edit self, id: LifetimeId, after: StepId?) {

@@ -2,6 +2,9 @@
 //
 // Every step goes through the schedule, even one that's skipped. So failures and cancellation never
 // change the order of steps, and a teardown can't be lost or come early.
+//
+// The layout's barrier starts like any other step, but only ends once no case is pending or
+// running.
 
 part proofs/tracker
 
@@ -25,10 +28,18 @@ pub type Tracker {
   pub readonly statuses: List<Status>,
   pub readonly is_canceled: Bool,
   dispatcher: Dispatcher,
+  settled_count: Size,  // How many steps, from the first, are known not to be open cases.
 }
   claim @statuses.size == @layout.kinds.size and @dispatcher.schedule.waits_for == @layout.waits_for
   claim @layout.is_complete() and has_cases_in(@dispatcher.roster(), @layout)
   claim every step in 0..@statuses.size { @agrees_with_schedule(step) }
+
+  claim if @layout.barrier is some(barrier) { not @dispatcher.roster().by_step.has(barrier) }
+  claim @settled_count <= @statuses.size
+    and every step in 0..@settled_count { not @is_open_case(step) }
+  claim if @layout.barrier is some(barrier) and @dispatcher.has_ended(barrier) {
+    @settled_count >= barrier
+  }
 
   // A step is only performed if all the setups that it uses succeeded, and a join never is.
   claim every step in 0..@statuses.size {
@@ -51,6 +62,16 @@ pub type Tracker {
       every user in 0..@statuses.size {
         if @layout.uses[user].has(setup) { @statuses[user] is not :pending | :running }
       }
+    }
+  }
+
+  // Once a teardown behind the barrier has begun, no test is out or still to run.
+  claim every step in 0..@statuses.size {
+    if @layout.barrier is some(barrier)
+        and step > barrier
+        and @layout.kinds[step] is :teardown(_)
+        and @was_handed_out(step) {
+      every other in 0..@statuses.size { not @is_open_case(other) }
     }
   }
 
@@ -96,6 +117,7 @@ pub type Tracker {
 
 pub fn Tracker.new(take layout: Layout, take roster: Roster) -> Tracker {
   require layout.is_complete(), roster.is_sound(), roster.fits(layout)
+  require if layout.barrier is some(barrier) { not roster.by_step.has(barrier) }
   claim identical(result.layout, old layout) and not result.is_canceled
   claim every status in result.statuses { status is :pending }
 
@@ -103,6 +125,7 @@ pub fn Tracker.new(take layout: Layout, take roster: Roster) -> Tracker {
     statuses: List.filled(layout.kinds.size, Status.pending),
     is_canceled: false,
     dispatcher: Dispatcher.new(layout.waits_for, roster),
+    settled_count: 0,
     layout,
   }
 }
@@ -143,8 +166,43 @@ pub fn Tracker.next(edit self) -> Turn {
   loop {
     decreases @work_left()
 
-    if @advance() is some(turn) { return turn }
+    turn = @advance() else continue
+
+    // The steps behind the barrier are the plan's last, so they only matter once no other may go.
+    if turn is not :wait or not @lift_barrier() { return turn }
   }
+}
+
+// Ends the barrier if it has started and the tests are over, and returns whether it did.
+fn Tracker.lift_barrier(edit self) -> Bool {
+  claim terminates
+  claim never panics
+  claim identical(@layout, old @layout) and @is_canceled == old @is_canceled
+  claim if result { @work_left() < (old self).work_left() } else { @statuses == old @statuses }
+  claim every step in 0..@statuses.size {
+    @statuses[step] == old @statuses[step]
+      or (old @statuses[step] is :pending and @statuses[step] is :unneeded)
+  }
+
+  // Nothing but a test holds it up.
+  claim result
+    == ((old self).is_at_barrier() and every step in 0..@statuses.size { not @is_open_case(step) })
+
+  barrier = @layout.barrier else return false
+  if @dispatcher.schedule.stages[barrier] is not :started { return false }
+  while @settled_count < barrier {
+    decreases barrier - @settled_count
+
+    if @layout.kinds[@settled_count] is :case and @statuses[@settled_count] is :pending | :running {
+      return false
+    }
+
+    @settled_count += 1
+  }
+
+  @statuses[barrier] = :unneeded
+  @dispatcher.end(barrier)
+  true
 }
 
 // Takes one step from the schedule, or else from the lobby. Returns none if it held or skipped that
@@ -156,7 +214,8 @@ fn Tracker.advance(edit self) -> Turn? {
   claim match result {
     some(:perform(step)) =>
       step < @statuses.size and old @statuses[step] is :pending and @statuses[step] is :running
-    some(:wait) => any status in @statuses { status is :running }
+    some(:wait) => (any status in @statuses { status is :running })
+      or (@is_at_barrier() and every step in 0..@statuses.size { not @is_open_case(step) })
     some(:finished) => every status in @statuses { status is not :pending | :running }
     none => @work_left() < (old self).work_left()
   }
@@ -169,6 +228,7 @@ fn Tracker.advance(edit self) -> Turn? {
   }
 
   ready = @dispatcher.start_next()
+  if ready is some(step) and @layout.barrier == step { return none }
   if ready is some(step) and must_hold(step, @layout, @statuses, @dispatcher) {
     @dispatcher.hold(step)
     return none
@@ -330,6 +390,14 @@ pub spec fn Tracker.is_pending_case(self, step: Int) -> Bool {
   @layout.kinds[step] is :case and @statuses[step] is :pending
 }
 
+spec fn Tracker.is_open_case(self, step: Int) -> Bool {
+  @layout.kinds[step] is :case and @statuses[step] is :pending | :running
+}
+
+spec fn Tracker.is_at_barrier(self) -> Bool {
+  @layout.barrier is some(barrier) and @dispatcher.is_active(barrier)
+}
+
 pub spec fn may_become(before: Status, after: Status) -> Bool {
   before == after or before is :pending or (before is :running and after is :succeeded | :failed)
 }
@@ -337,7 +405,12 @@ pub spec fn may_become(before: Status, after: Status) -> Bool {
 // A case that's skipped gets its status at once, and goes through the schedule later.
 spec fn Tracker.agrees_with_schedule(self, step: Int) -> Bool {
   match @statuses[step] {
-    :pending => @dispatcher.schedule.is_waiting(step) or @dispatcher.lobby.waiting.has(step)
+    :pending => @dispatcher.schedule.is_waiting(step)
+      or if @layout.barrier == step {
+        @is_at_barrier()
+      } else {
+        @dispatcher.lobby.waiting.has(step)
+      }
     :running =>
       @dispatcher.schedule.stages[step] is :started and not @dispatcher.lobby.waiting.has(step)
     :succeeded | :failed | :unneeded => @dispatcher.schedule.stages[step] is :ended

@@ -30,6 +30,11 @@ fn unrelated_fixtures(count: Size) -> Plan<Int> {
   Plan<Int>.new(declared, List.filled_by(count, n => Test { name: "t{n}", needs: ["f{n}"] }))
 }
 
+fn late_fixtures(count: Size) -> Plan<Int> {
+  declared = List.filled_by(count, n => Fixture<Int> { name: "f{n}", scope: :shared, late: true })
+  Plan<Int>.new(declared, List.filled_by(count, n => Test { name: "t{n}", needs: ["f{n}"] }))
+}
+
 fn one_test_needing(declared: [Fixture<Int>]) -> Plan<Int> {
   Plan<Int>.new(declared, [Test { name: "t", needs: declared.map(fixture => fixture.name) }])
 }
@@ -170,5 +175,6 @@ fn main() {
   check("each spoiling", 100_000, () => one_scope(100_000, spoils: ["scope"]))
   check("a device each", 100_000, () => own_devices(100_000))
   check("many spoils", 2, () => many_spoils(50_000))
+  check("a late fixture each", 100_000, () => late_fixtures(100_000))
   check_passing(100_000)
 }

@@ -20,13 +20,18 @@ type Record {
 pub type Audit {
   suite: Suite,
   run: Run<Int, Int, Int>,
+  late: List<Action<Int>>,  // The teardowns that moved, apart from those that look like another.
   steps: List<Record> = [],
   is_canceled: Bool = false,
 }
 
 pub fn Audit.new(take suite: Suite) -> Audit {
   plan = Plan<Int>.new(suite.declared, suite.tests) catch refusal { panic("{refusal}") }
-  Audit { suite, run: Run<Int, Int, Int>.new(plan) }
+  actions = plan.actions()
+  late = suite.moved_teardowns(actions)
+    .map(at => actions[at])
+    .filter(moved => actions.count(action => action == moved) == 1)
+  Audit { suite, late, run: Run<Int, Int, Int>.new(plan) }
 }
 
 pub fn Audit.actions(self) -> List<Action<Int>> { @steps.map(record => record.action) }
@@ -50,7 +55,7 @@ pub fn Audit.next(edit self) -> (Int, Step) {
       @record(:setup(step.fixture), step.fixture, step.inputs)
     }
     :test(step) => {
-      expect not @is_canceled
+      expect not @is_canceled and not @steps.any(record => @late.has(record.action))
       @record(:test(step.case), step.case, step.inputs)
     }
     :teardown(step) => {
@@ -58,6 +63,9 @@ pub fn Audit.next(edit self) -> (Int, Step) {
       expect @steps[value].action == :setup(step.fixture) and is_up(@steps[value])
       expect not @steps.any(record => record.state is :out and record.holds.has(value))
       expect not any_value(@steps, (_, record) => record.holds.has(value))
+      if @late.has(:teardown(step.fixture)) {
+        expect not @steps.any(record => record.state is :out and record.action is :test(_))
+      }
 
       @record(:teardown(step.fixture), step.fixture, step.inputs)
       expect @steps[number].inputs == @steps[value].inputs

@@ -1,5 +1,6 @@
-import fixtures { Action, Fixture, Plan, Test }
+import fixtures { Action, Fixture, Plan, Run, Test }
 import random
+import ./caller { play }
 import ./suites { random_suite_of_kind }
 
 const cloud = Fixture<Int> { name: "cloud", cost: 50, scope: :shared, late: true }
@@ -112,4 +113,78 @@ test "marking fixtures late moves their teardowns to the end, and changes nothin
   plan = Plan<Int>.new(suite.declared, suite.tests)
   expect plan.actions() == expected + moved.map(at => actions[at])
   expect plan.cost() == unmarked.cost()
+}
+
+test "a late teardown waits for every test, but not for another teardown" {
+  summary = play([cloud, cache], needing([["cloud"], ["cache"]]), caller => {
+    expect caller.take_steps() == "set up cloud, set up cache, wait"
+    expect caller.pass("set up cloud") == "test a, wait"
+    expect caller.pass("set up cache") == "test b, wait"
+    expect caller.pass("test a") == "wait"
+    expect caller.botch("test b") == "tear down cache, tear down cloud, wait"
+    expect caller.pass("tear down cache") == "wait"
+    expect caller.botch("tear down cloud") == "finished"
+  })
+
+  expect summary == ["a passed", "b failed: botched", "tear down cloud: botched"]
+}
+
+test "a late teardown doesn't wait for the per-test teardown of a case that takes turns" {
+  _ = play([cloud, Fixture { name: "tx", limit: 1 }], needing([["cloud"], ["tx"]]), caller => {
+    _ = caller.take_steps()
+    for step in ["set up cloud", "set up tx", "test a"] { _ = caller.pass(step) }
+    expect caller.pass("test b") == "tear down tx, tear down cloud, wait"
+  })
+}
+
+test "a test that's left out doesn't keep a late teardown waiting for an unrelated one" {
+  _ = play([cloud, cache, rig], needing([["cloud"], ["rig", "cache"]]), caller => {
+    _ = caller.take_steps()
+    for step in ["set up cloud", "test a", "set up cache", "set up rig[rig=1]"] {
+      _ = caller.pass(step)
+    }
+
+    expect caller.pass("test b[rig=1]") == "tear down rig[rig=1], wait"
+    expect caller.cancel() == "tear down cloud, wait"
+  })
+}
+
+test "a late teardown doesn't wait for the other setups of a test that was skipped" {
+  _ = play([cloud, cache, account], needing([["cloud"], ["cache", "account"]]), caller => {
+    _ = caller.take_steps()
+    for step in ["set up cloud", "test a"] { _ = caller.pass(step) }
+    expect caller.botch("set up cache") == "tear down cloud, wait"
+  })
+}
+
+// Runs a on cloud and b on cache, one step at a time. Returns the teardowns and then the outcomes.
+fn run_serially(cancel_after: Str = "", broken: Str = "") -> List<Text> {
+  var run = Run<Int, Text, Text>.new(Plan<Int>.new([cloud, cache], needing([["cloud"], ["cache"]])))
+  var lines = List<Text>()
+  loop {
+    match run.next() {
+      :setup(step) if step.fixture.name == broken => run.setup_failed(step, "broken")
+      :setup(step) => {
+        value = "the {step.fixture}"
+        run.setup_succeeded(step, value)
+      }
+      :test(step) => {
+        must_cancel = step.case.name == cancel_after
+        run.test_passed(step)
+        if must_cancel { run.cancel() }
+      }
+      :teardown(step) => {
+        lines.push("tear down {step.value.value}")
+        run.teardown_succeeded(step)
+      }
+      :wait => panic("a serial caller was told to wait")
+      :finished => return lines + run.summary().results.map(entry => "{entry.case} {entry.outcome}")
+    }
+  }
+}
+
+test "a late fixture is torn down after a cancellation, but not if its setup failed" {
+  expect run_serially(cancel_after: "a") == ["tear down the cloud", "a passed", "b canceled"]
+  expect run_serially(broken: "cloud")
+    == ["tear down the cache", "a skipped, as cloud failed", "b passed"]
 }

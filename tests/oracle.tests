@@ -19,6 +19,7 @@ type Entry {
 pub type Oracle {
   suite: Suite,
   steps: List<Entry>,
+  moved: List<Int>,
   handed_out: List<Int> = [],
   is_canceled: Bool = false,
 }
@@ -49,7 +50,7 @@ pub fn Oracle.new(take suite: Suite) -> Oracle {
     steps.push(entry)
   }
 
-  Oracle { suite, steps }
+  Oracle { moved: suite.moved_teardowns(actions), suite, steps }
 }
 
 pub fn Oracle.cancel(edit self) { @is_canceled = true }
@@ -78,6 +79,13 @@ fn Entry.has_ended(self) -> Bool { @state is not :to_come | :out }
 fn Oracle.is_ready(self, at: Int) -> Bool {
   step = @steps[at]
   if step.state is not :to_come or step.under.any(setup => not @steps[setup].has_ended()) {
+    return false
+  }
+
+  if @moved.has(at)
+      and @steps.any(
+        other => @will_run(other) or (other.action is :test(_) and other.state is :out)
+      ) {
     return false
   }
 

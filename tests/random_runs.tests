@@ -28,7 +28,8 @@ fn action_of(next: Step) -> Action<Int>? {
 
 test "the rules hold however steps overlap, fail or are canceled" (seed: u64) {
   var rng = random.new(seed)
-  suite = random_suite_of_kind(edit rng, is_contested: each(false, true))
+  var suite = random_suite_of_kind(edit rng, is_contested: each(false, true))
+  if each(false, true) { suite.mark_some_late(edit rng) }
   var auditor = Audit.new(suite), model = Oracle.new(suite), out = List<(Int, Step)>()
   workers = [1, 2, 4, 1000][rng.below(4)]
   failure_percent = [0, 5, 30][rng.below(3)]
@@ -65,7 +66,8 @@ test "the rules hold however steps overlap, fail or are canceled" (seed: u64) {
 
 test "a serial run follows the plan, which is repeatable and costs what it says" (seed: u64) {
   var rng = random.new(seed)
-  suite = random_suite_of_kind(edit rng, is_contested: each(false, true))
+  var suite = random_suite_of_kind(edit rng, is_contested: each(false, true))
+  if each(false, true) { suite.mark_some_late(edit rng) }
   var auditor = Audit.new(suite)
   run_serially(edit auditor, _ => true)
 
@@ -93,7 +95,8 @@ test "a serial run follows the plan, which is repeatable and costs what it says"
 
 test "when one fixture always fails, exactly the cases that depend on it are lost" (seed: u64) {
   var rng = random.new(seed)
-  suite = random_suite_of_kind(edit rng, is_contested: each(false, true))
+  var suite = random_suite_of_kind(edit rng, is_contested: each(false, true))
+  if each(false, true) { suite.mark_some_late(edit rng) }
   broken = try rng.choice(suite.instances(suite.declared[0].name))
   var auditor = Audit.new(suite)
   run_serially(
