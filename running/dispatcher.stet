@@ -72,9 +72,23 @@ pub fn Dispatcher.admit(edit self) -> StepId? {
     any step in 0..@schedule.stages.size { @is_active(step) }
   }
 
+  // Nor can they wait for a later step that's no user's, such as a barrier.
+  claim every count in 0..@schedule.stages.size {
+    if result is none and @is_quiet_before(count) {
+      every step in 0..count { @has_ended(step) }
+    }
+  }
+
   proof turns_end_in_order(self)
   step = @lobby.admit()
-  proof if step is none and @is_idle() { idle_means_ended(self, @schedule.stages.size) }
+  prove every count in 0..=@schedule.stages.size {
+    if step is none and @is_quiet_before(count) {
+      every earlier in 0..count { @has_ended(earlier) }
+    }
+  } by {
+    idle_means_ended(self, count)
+  }
+
   step
 }
 
@@ -143,6 +157,13 @@ pub spec fn Dispatcher.is_to_come(self, step: StepId) -> Bool {
 // Whether the step has started, and isn't held.
 pub spec fn Dispatcher.is_active(self, step: StepId) -> Bool {
   @schedule.stages.get(step) is some(:started) and not @lobby.waiting.has(step)
+}
+
+// Whether no user's step is active, and nor is any of the first `count` steps.
+pub spec fn Dispatcher.is_quiet_before(self, count: Int) -> Bool {
+  every step in 0..@schedule.stages.size {
+    if @is_active(step) { step >= count and not @roster().by_step.has(step) }
+  }
 }
 
 pub spec fn Dispatcher.has_ended(self, step: StepId) -> Bool {
