@@ -70,7 +70,7 @@ A fixture is `:per_test` unless you make it `:shared`, and costs 1 unless you sa
 
 | Call | What it does |
 |-|-|
-| `Plan.new(fixtures, tests)` | Makes a plan, or fails with a `Refusal` for a cycle, a missing fixture, a shared fixture that needs a per-test one, a repeated name, or a wrong `limit`, `alone` or `spoils`. An optional `max_cases` also refuses a plan with more cases than that. |
+| `Plan.new(fixtures, tests)` | Makes a plan, or fails with a `Refusal` for a cycle, a missing fixture, a shared fixture that needs a per-test one, a repeated name, or a wrong `limit`, `late`, `alone` or `spoils`. An optional `max_cases` also refuses a plan with more cases than that. |
 | `plan.actions()` | Lists the steps in order, as for a dry run. |
 | `plan.cost()` | Adds up the costs of the setups. |
 
@@ -124,9 +124,32 @@ Here nothing else uses `db` while `migrate` runs, and `wipe` waits until the oth
 
 Waiting costs little, even for 100,000 tests. It costs most when tests keep being passed on two busy fixtures and each needs a different limited one as well, since every such combination is tried again after a report. With 1,000 combinations, 100,000 tests take about 5 seconds.
 
+## Putting off a slow teardown
+A fixture is normally torn down just after its last test. Mark a shared one as `late` to get the tests' results first.
+
+```stet
+const declared: List<Fixture<Int>> = [
+  Fixture { name: "cloud", scope: :shared, cost: 50, late: true },
+  Fixture { name: "cache", scope: :shared },
+]
+
+const tests: List<Test> = [
+  Test { name: "a", needs: ["cloud"] },
+  Test { name: "b", needs: ["cache"] },
+]
+```
+The dry run is: set up `cloud`, `a`, set up `cache`, `b`, tear down `cache`, tear down `cloud`.
+
+- **The teardown moves to the end of the plan.** Those that move come in the reverse of the order of their setups. The setups, the order of the cases and the cost don't change.
+- **In a run, it waits until every test has been reported or left out,** however many steps you take. That adds no wait for an unrelated teardown.
+- **Only the last setup's teardown moves,** if the fixture is set up several times, for variants or after a spoil.
+- **The fixtures under a late one stay up for its teardown,** so theirs move too, even if they aren't marked. A later test may have spoiled one by then.
+- **It can't move if a fixture under it is set up again afterwards,** in another variant or after a spoil, since only one setup of a fixture is up at a time. It then stays where it is without the mark, ahead of some tests. `plan.actions()` shows that.
+- **A per-test fixture that's marked late is refused** as `:late_per_test`.
+
 ## What's proved
 Of `Plan.new`, for any declarations:
-- It never accepts a cycle, a missing fixture, a shared fixture that needs a per-test one, a repeated name, a limit below 1, or a test that spoils or has alone a fixture that's missing, per-test or not one that it depends on. If it refuses for one of those, the fault that it names is really there. For a cycle, that's checked on each refusal.
+- It never accepts a cycle, a missing fixture, a shared fixture that needs a per-test one, a repeated name, a limit below 1, a per-test fixture that's late, or a test that spoils or has alone a fixture that's missing, per-test or not one that it depends on. If it refuses for one of those, the fault that it names is really there. For a cycle, that's checked on each refusal.
 - The plan has one case for each combination of each test's variants, and no others.
 - A step's inputs are the fixtures in its declaration's `needs`, with none missing and none extra. A test *uses* one setup of each fixture that it depends on, directly or not, and no others. A setup or a teardown uses those of its inputs.
 - A step's parameters are declared variants, and the setups that it uses have the same ones.
@@ -139,7 +162,7 @@ Of `Run`, for every order of reports, failures and cancellation:
 - A teardown isn't handed out while any test, setup or teardown that uses its fixture is out or still to come.
 - A step is only handed out if the setups that it uses succeeded. It has the plan's name and parameters, and the values that those setups reported for its inputs. A teardown has its own setup's value too.
 - A test is only left out if one of its setups failed, or the run was canceled. After a cancellation, only teardowns are handed out.
-- `next` always answers, and only says to wait while a step is out. So taking turns never leaves a caller stuck.
+- `next` always answers, and only says to wait while a step is out. So neither taking turns nor a late teardown ever leaves a caller stuck.
 - The summary has every case's outcome and every failed setup and teardown, with the errors that were reported. It's a success just when the run is over, every case passed and no step failed.
 
 proved.stet joins the two, for a caller that holds any number of steps at once.
@@ -149,10 +172,12 @@ All of that holds with `limit`, `alone` and `spoils` too. For those, the planner
 - No fixture has more users than its limit, or another user while a case has it alone.
 - A spoiling case only begins once every other case on that setup is over, or has been skipped and won't begin.
 
+For `late`, the planner puts the teardowns that move behind a barrier. It's proved that none of those is handed out while a test is out or still to run. **Choosing which teardowns go behind it is only tested.**
+
 **Where the proofs stop.** They assume that memory doesn't run out, and that the claims of Stet's `graph` and standard libraries hold. Generic code is proved for the types that this package tries it with. Your own program's first `stet prove` or release proves some of it again for your types, which takes a minute or so.
 
 ## What's checked at run time
-- `Plan.new` checks that the planner never uses a fixture after its teardown, and `Run.new` that every setup has one. `Run.new` also checks that the list of users fits the steps: a case that has begun only waits for its own steps, and a spoiling case is the last that's listed on its setup. The proofs rest on those checks. They aren't proved to pass, so a bug in the planner could panic there, but only before anything is set up.
+- `Plan.new` checks that the planner never uses a fixture after its teardown or puts a test behind the barrier, and `Run.new` that every setup has a teardown. `Run.new` also checks that the list of users fits the steps: a case that has begun only waits for its own steps, the barrier is no user's step, and a spoiling case is the last that's listed on its setup. The proofs rest on those checks. They aren't proved to pass, so a bug in the planner could panic there, but only before anything is set up.
 - A report checks that a step of its number and kind is out, and panics if not. That catches some steps that are given to the wrong run, but not all.
 
 ## What's only tested
@@ -162,6 +187,7 @@ All of that holds with `limit`, `alone` and `spoils` too. For those, the planner
 - That `next` hands out the earliest step that may go, and doesn't say to wait while one may.
 - That a spoiled fixture is replaced, and that nothing is set up on it once the spoiling case has begun.
 - That `limit` and `alone` change neither the dry run nor the cost.
+- Which teardowns `late` moves and in what order, that it changes nothing else in the dry run or the cost, and that it adds no wait for an unrelated teardown.
 - How planning's time and memory grow.
 - `plan.actions()`, `plan.cost()`, `param`, and how things print.
 - That code which drops a step, reports one twice or copies a run doesn't compile. test/misuse.sh gives such code to the compiler.
