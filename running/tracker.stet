@@ -165,6 +165,10 @@ pub fn Tracker.next(edit self) -> Turn {
 
   loop {
     decreases @work_left()
+    invariant every step in 0..@statuses.size {
+      @statuses[step] == old @statuses[step]
+        or (old @statuses[step] is :pending and @statuses[step] is :unneeded)
+    }
 
     turn = @advance() else continue
 

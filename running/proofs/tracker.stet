@@ -10,7 +10,6 @@ proof fn needed_user_is_not_gone(tracker: Tracker, id: UserId, step: StepId) {
 
   user = tracker.dispatcher.roster().users[id]
   prove step == user.last or user.encloses(step, tracker.layout.waits_for)
-  prove not tracker.dispatcher.has_ended(user.last)
   prove user.is_served_by(step, tracker.layout)
   if user.case is not none and tracker.layout.kinds[step] is :teardown(setup) {
     has_step(tracker.dispatcher.roster(), tracker.layout.waits_for, id, setup)
