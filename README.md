@@ -122,7 +122,7 @@ Here nothing else uses `db` while `migrate` runs, and `wipe` waits until the oth
 - **Only `spoils` changes the dry run and the cost.**
 - **`alone` and `spoils` name shared fixtures that the test depends on,** directly or not. Any other name is refused as `:exclusive_missing`, `:exclusive_per_test` or `:exclusive_unused`, and a limit below 1 as `:limit_below_one`.
 
-Waiting costs little, even for 100,000 tests. It costs most when tests keep being passed on two busy fixtures and each needs a different limited one as well, since every such combination is tried again after a report. With 1,000 combinations, 100,000 tests take about 5 seconds.
+Waiting usually costs little, even for 100,000 tests. It's slow when tests keep being passed on two busy fixtures, and they differ in which others they spoil, have alone or use under a limit. Every such combination is tried again after a report. 100,000 tests take about 5 seconds with 1,000 combinations, and about 2 minutes if each has its own (see REVIEWS.md).
 
 ## Putting off a slow teardown
 A fixture is normally torn down just after its last test. Mark a shared one as `late` to get the tests' results first.
@@ -141,7 +141,7 @@ const tests: List<Test> = [
 The dry run is: set up `cloud`, `a`, set up `cache`, `b`, tear down `cache`, tear down `cloud`.
 
 - **The teardown moves to the end of the plan.** Those that move come in the reverse of the order of their setups. The setups, the order of the cases and the cost don't change.
-- **In a run, it waits until every test has been reported or left out,** however many steps you take. That adds no wait for an unrelated teardown.
+- **In a run, it waits until every test has been reported or left out,** however many steps you take. That adds no wait for an unrelated teardown. But like any teardown, it may wait for one that a skipped or canceled test of its own would have waited for.
 - **Only the last setup's teardown moves,** if the fixture is set up several times, for variants or after a spoil.
 - **The fixtures under a late one stay up for its teardown,** so theirs move too, even if they aren't marked. A later test may have spoiled one by then.
 - **It can't move if a fixture under it is set up again afterwards,** in another variant or after a spoil, since only one setup of a fixture is up at a time. It then stays where it is without the mark, ahead of some tests. `plan.actions()` shows that.
@@ -149,7 +149,9 @@ The dry run is: set up `cloud`, `a`, set up `cache`, `b`, tear down `cache`, tea
 
 ## What's proved
 Of `Plan.new`, for any declarations:
-- It never accepts a cycle, a missing fixture, a shared fixture that needs a per-test one, a repeated name, a limit below 1, a per-test fixture that's late, or a test that spoils or has alone a fixture that's missing, per-test or not one that it depends on. If it refuses for one of those, the fault that it names is really there. For a cycle, that's checked on each refusal.
+- It never accepts a cycle, a missing fixture, a shared fixture that needs a per-test one, a repeated name, a limit below 1, or a per-test fixture that's late.
+- It only lets a test spoil, or have alone, shared fixtures that the test depends on.
+- If a refusal names one of those faults, the fault is really there. For a cycle, that's checked on each refusal. **That sound declarations are accepted is only tested.**
 - The plan has one case for each combination of each test's variants, and no others.
 - A step's inputs are the fixtures in its declaration's `needs`, with none missing and none extra. A test *uses* one setup of each fixture that it depends on, directly or not, and no others. A setup or a teardown uses those of its inputs.
 - A step's parameters are declared variants, and the setups that it uses have the same ones.
@@ -159,20 +161,20 @@ Of `Run`, for every order of reports, failures and cancellation:
 - `next`, `cancel` and `summary` never panic, and nor does reporting a step to the run that it came from.
 - No step is handed out twice, and a setup has only one teardown.
 - A teardown is only handed out if its setup succeeded. When a run finishes, each setup that succeeded has had its teardown reported.
-- A teardown isn't handed out while any test, setup or teardown that uses its fixture is out or still to come.
+- A setup's teardown isn't handed out while any step that uses that setup is out or still to come.
 - A step is only handed out if the setups that it uses succeeded. It has the plan's name and parameters, and the values that those setups reported for its inputs. A teardown has its own setup's value too.
 - A test is only left out if one of its setups failed, or the run was canceled. After a cancellation, only teardowns are handed out.
 - `next` always answers, and only says to wait while a step is out. So neither taking turns nor a late teardown ever leaves a caller stuck.
 - The summary has every case's outcome and every failed setup and teardown, with the errors that were reported. It's a success just when the run is over, every case passed and no step failed.
 
-proved.stet joins the two, for a caller that holds any number of steps at once.
+All of that holds however many steps you take at once (see proved.stet), and with `limit`, `alone`, `spoils` and `late` too.
 
-All of that holds with `limit`, `alone` and `spoils` too. For those, the planner makes a list of users, with the steps of each, the fixtures that it uses and how, and those fixtures' limits. **Making that list from your declarations is only tested.** Going by the list, it's proved that:
+To take turns, a run goes by a list of who uses which fixtures, who has them alone or spoils them, and what their limits are. **That the run's list matches your declarations is only tested.** Going by the list, it's proved that:
 - A user is counted from when any of its steps is handed out until they've all been reported or left out.
 - No fixture has more users than its limit, or another user while a case has it alone.
 - A spoiling case only begins once every other case on that setup is over, or has been skipped and won't begin.
 
-For `late`, the planner puts the teardowns that move behind a barrier. It's proved that none of those is handed out while a test is out or still to run. **Choosing which teardowns go behind it is only tested.**
+For `late`, the planner marks a point after the last test, called the *barrier*. It's proved that no teardown after that point is handed out while a test is out or still to run. **That a late fixture's teardown is put there is only tested,** and it isn't put there if a fixture under it is set up again afterwards.
 
 **Where the proofs stop.** They assume that memory doesn't run out, and that the claims of Stet's `graph` and standard libraries hold. Generic code is proved for the types that this package tries it with. Your own program's first `stet prove` or release proves some of it again for your types, which takes a minute or so.
 
@@ -181,9 +183,10 @@ For `late`, the planner puts the teardowns that move behind a barrier. It's prov
 - A report checks that a step of its number and kind is out, and panics if not. That catches some steps that are given to the wrong run, but not all.
 
 ## What's only tested
-- That planning comes back with a plan or a refusal, and that `max_cases` refuses no more and no less than it should.
+- That planning always comes back, that sound declarations get a plan, and that `max_cases` refuses no more and no less than it should.
 - The order that grouping chooses, and that it's repeatable, though the compiler does see to it that planning can't read a clock or anything else outside.
 - That a shared fixture is reused, that its variants never overlap, and just when each fixture is set up and torn down.
+- That a run takes turns by just the `limit`, `alone` and `spoils` that you declared.
 - That `next` hands out the earliest step that may go, and doesn't say to wait while one may.
 - That a spoiled fixture is replaced, and that nothing is set up on it once the spoiling case has begun.
 - That `limit` and `alone` change neither the dry run nor the cost.
