@@ -26,3 +26,33 @@ README.md or NOTES.md describes each of these, and each could hurt a user.
 
 ### What's called proved
 In a scratch copy, every claim was still proved with these two slips in place: a run that's given an empty list of users in place of the plan's, and so ignores every limit, and a planner that refuses any test with two cases. The committed code has neither.
+
+## 2027-01-06, second review, at 2eec9c5
+The code is the same, so the findings above still stand. Tried from separate programs that import the package:
+- 35 ways to drop or reuse a step, through lists, maps, patterns, closures and early exits. None compiled.
+- README.md's advice on tasks: planning huge suites in `tasks.isolated` with a memory limit, and 200 runs by a pool of eight tasks, with steps that panic and two calls of `cancel`. Every run finished, with the right values and nothing left up.
+- 10,000 random suites, each planned again with one change: names repeated, indirect needs listed, fixtures reversed, or an unused fixture added. Each cost was also compared with that of the order declared.
+- 2,500 random shapes of suite, scaled to thousands of tests or variants, with failing setups, and reports that came oldest first, newest first or at random. They left out the shape of bug 1 above. All finished, and none took over 16 µs a case.
+
+Fixtures below are shared and cost 1, unless it says otherwise. Everything is declared in the order given.
+
+### Bugs
+One, which is minor. It loses no test or teardown.
+1. **Cases that tie can come in the reverse of the order declared.**
+   - Input: `db` has the variants `pg` and `lite`, and `browser` has `ff` and `chrome`. Test `a` needs `db`, and `b` needs `browser`.
+   - Right: `a[db=pg]`, `b[browser=ff]`, `a[db=lite]`, `b[browser=chrome]`. The two switches cost the same, and README.md says "Cases that tie stay in the order declared". So did the ticket on taking turns, and two spoils that tie do keep that order.
+   - Seen: `b[browser=chrome]` comes before `a[db=lite]`, in the run and the summary. With three such fixtures and tests, the dry run's order is `a`, `b`, `c`, `c`, `b`, `a`.
+
+### For the owner to decide
+SPEC.md, README.md or NOTES.md allows each of these, or doesn't speak of it, but each could hurt a user.
+1. **Grouping can miss the cheapest order by a lot.** Is that within "may miss"?
+   - `rig` costs 500 and has two variants. Each of 100 tests needs it, and needs and spoils a table of its own. That costs 1,200. Add one test that needs only `app`, which costs 500 and needs all the tables. Running it first would cost at most 1,800 in all. The plan costs 51,200, and sets `rig` up 101 times.
+   - `seed` costs 50 and needs `db`. Test `drop` needs and spoils `db`, `list` needs `seed`, and `wipe` needs `seed` and spoils `db`. The order declared would cost 52, and the plan costs 102.
+2. **A fixture that no test needs can change the plan and its cost.** `db` and `rig` each cost 50 and have two variants. The one test needs both and spoils `rig`, and the cost is 300. Declare an unused per-test `probe` that needs `rig` ahead of them, and it's 350. The case `a[db=1, rig=1]` also prints as `a[rig=1, db=1]`, which would break a history that's kept by name. Should unused fixtures make no difference?
+3. **Showing progress is slow.** `summary()` is the only way to learn that a test was skipped, and each call lists every case. Take 10,000 tests that need a per-test fixture on a `db` with two variants. The run takes 0.02 s, or 64 s with a summary after each test. Is a cheaper call wanted, or a warning?
+4. **A spoil that never happens is still paid for.** `db` costs 50, and `rig` costs 100 and has three variants. Test `read` needs both. `wipe` needs both and `key`, and spoils `db`. The setup of `key` fails, so every `wipe` is skipped, but `db` is still set up three times. NOTES.md says so. Should a setup that nothing has spoiled be kept?
+5. **The late mark keeps unmarked fixtures up.** Late `cloud` needs `psu`. Test `a` needs `cloud`, and `b` needs nothing. `psu` stays on through `b`, though the ticket says that the other steps keep their order. That's the second open question in NOTES.md.
+6. **Three unusual suites cost more than README.md suggests.** Each gave the right number of results.
+   - With two variants of 100 KB each, such as seed scripts, the suite of item 3 takes 2 GB to run and summarize once.
+   - One test on a chain of 10,000 fixtures takes 0.02 s. With a limit of 4 on each fixture, it takes 6 s and 4 GB.
+   - `seed` needs `db`, and a slow test has `db` alone. Each of 100,000 more tests needs `seed` and a fixture of its own. With four workers, the run takes 0.2 s. If those own setups all fail while the slow test is out, it takes 10 s, against 2 s for half as many.
