@@ -84,15 +84,33 @@ test "a late teardown stays where it is if a fixture under it has yet to switch"
   expect steps == listing(Plan<Int>.new(others + [Fixture { ..on_rig, late: false }], tests))
 }
 
-test "a late teardown moves past a spoil under it, unless that fixture is set up again" {
+test "a late teardown stays ahead of a spoil under it, whether or not that's set up again" {
   declared = [Fixture { ..cloud, needs: ["account"] }, account]
   var tests = needing([["cloud"], ["account"], ["account"]])
   for at in 1..3 { tests[at].spoils = ["account"] }
   expect listing(Plan<Int>.new(declared, tests[..2]))
-    == "set up account, set up cloud, test a, test b, tear down cloud, tear down account"
+    == "set up account, set up cloud, test a, tear down cloud, test b, tear down account"
   expect listing(Plan<Int>.new(declared, tests))
     == "set up account, set up cloud, test a, tear down cloud, test b, tear down account, "
       + "set up account, test c, tear down account"
+}
+
+test "a late teardown stays ahead of a spoil that's further down" {
+  net = Fixture<Int> { name: "net", needs: ["account"], scope: :shared }
+  var tests = needing([["cloud"], ["account"]])
+  tests[1].spoils = ["account"]
+  expect listing(Plan<Int>.new([Fixture { ..cloud, needs: ["net"] }, net, account], tests))
+    == "set up account, set up net, set up cloud, test a, tear down cloud, tear down net, "
+      + "test b, tear down account"
+}
+
+test "a late teardown moves if it would follow the spoil under it anyway" {
+  var tests = needing([["cloud"], ["rig"]])
+  tests[0].spoils = ["account"]
+  expect listing(Plan<Int>.new([Fixture { ..cloud, needs: ["account"] }, account, rig], tests))
+    == "set up rig[rig=1], test b[rig=1], tear down rig[rig=1], "
+      + "set up account, set up cloud, test a, "
+      + "set up rig[rig=2], test b[rig=2], tear down rig[rig=2], tear down cloud, tear down account"
 }
 
 test "marking fixtures late moves their teardowns to the end, and changes nothing else" (
