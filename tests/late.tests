@@ -1,7 +1,7 @@
 import fixtures { Action, Fixture, Plan, Run, Test }
 import random
 import ./caller { play }
-import ./suites { random_suite_of_kind }
+import ./suites { Suite, random_contested_suite, random_suite_of_kind }
 
 const cloud = Fixture<Int> { name: "cloud", cost: 50, scope: :shared, late: true }
 const cache = Fixture<Int> { name: "cache", scope: :shared }
@@ -131,6 +131,33 @@ test "marking fixtures late moves their teardowns to the end, and changes nothin
   plan = Plan<Int>.new(suite.declared, suite.tests)
   expect plan.actions() == expected + moved.map(at => actions[at])
   expect plan.cost() == unmarked.cost()
+}
+
+// For each of a fixture's teardowns in the dry run, how many cases have spoiled one under it by
+// then.
+fn spoils_before_teardowns(suite: Suite, name: Str) -> List<Int> {
+  under = suite.closure(name).filter(other => other != name)
+  var counts = List<Int>(), count = 0
+  for action in Plan<Int>.new(suite.declared, suite.tests).actions() {
+    if action is :test(case) and suite.test_named(case.name).spoils.any(other => under.has(other)) {
+      count += 1
+    }
+
+    if action is :teardown(fixture) and fixture.name == name { counts.push(count) }
+  }
+
+  counts
+}
+
+test "the late mark moves no teardown past a case that spoils a fixture under it" (seed: u64) {
+  var rng = random.new(seed)
+  unmarked = random_contested_suite(edit rng)
+  var marked = copy unmarked
+  marked.mark_some_late(edit rng)
+  for fixture in unmarked.declared {
+    expect spoils_before_teardowns(marked, fixture.name)
+      == spoils_before_teardowns(unmarked, fixture.name)
+  }
 }
 
 test "a late teardown waits for every test, but not for another teardown" {

@@ -121,9 +121,18 @@ pub fn Suite.moved_teardowns(self, actions: [Action<Int>]) -> List<Int> {
   var names = Set<Text>()
   for name, setup in last_setups {
     needed = @closure(name)
-    if @fixture(name).late and needed.all(other => last_setups[other] <= setup) {
-      names.add_all(needed)
-    }
+    if not @fixture(name).late or needed.any(other => last_setups[other] > setup) { continue }
+
+    // Unmarked, it would be torn down after this case.
+    last_use = actions.find_last_where(action => {
+      action is :test(case) and @closure(case.name).has(name)
+    }) else panic("a fixture is only set up for a case")
+
+    passes_spoil = actions[last_use + 1..].any(action => {
+      action is :test(case) and @test_named(case.name).spoils.any(other => needed.has(other))
+    })
+
+    if not passes_spoil { names.add_all(needed) }
   }
 
   names.keys().sorted_by(name => -last_setups[name]).map(name => last_teardowns[name])
