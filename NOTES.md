@@ -1,8 +1,7 @@
 # Notes
 
 ## Open questions
-- **What if a late fixture's last setup stands on a fixture that the plan sets up again afterwards?** Say late `cloud` needs `account`, and a later test needs `account` in another variant, or afresh after a spoil. A late fixture's last teardown is meant to wait for every test. But this one needs its `account`, which has to go before the next is set up, and the mark may not change the setups or the order of the cases. So that teardown stays where it is without the mark, and **tests may still be to run when it's handed out.** Putting it off would take two setups of `account` up at once, or another order of cases. Is one of those wanted, or a refusal?
-- **Should the fixtures under a late one stay up for it, even if they aren't marked?** The other steps are meant to keep their order, but a late teardown needs its inputs (rules 2 and 3). So their teardowns move too.
+None.
 
 ## Rules that must always hold
 1. Everything that was successfully set up is torn down exactly once, through failures and cancellation, and nothing else is torn down.
@@ -16,8 +15,9 @@
 9. Code that drops a step, or reports one twice, doesn't compile.
 10. No fixture ever has more users than its limit, or another user while a case has it alone.
 11. Once a spoiling case has begun, only that case and teardowns use the spoiled setup.
-12. A late fixture's last teardown is never handed out while a test is out or still to run, unless a fixture under it has to be replaced first (see the open questions).
+12. A late fixture's last teardown is never handed out while a test is out or still to run, unless a fixture under it is set up again afterwards, or rule 14 keeps it in place.
 13. Marking a fixture late changes neither the setups, the order of the cases nor the cost.
+14. The late mark never moves a teardown past a test that spoils a fixture under it.
 
 ## Other rules
 - Every declaration is checked, including fixtures that no test needs. If there are several faults, one is reported.
@@ -44,5 +44,6 @@
 - A spoiled fixture is replaced whatever the test's outcome, even if the test was skipped.
 - Limits and having a fixture alone change neither the dry run nor the cost. Grouping weighs a spoil like a switch of that fixture's variant, so a fixture may be spoiled and set up again for each variant of a costlier one. Where two fixtures weigh the same, the costlier is the one under the other, or else one that has several variants, or else the one whose first spoiling test is declared later.
 - The teardown of a late fixture's last setup moves to the end of the plan, along with those of the setups under it. They come after the last case's other teardowns, in the reverse of the order of their setups. That's the last setup in the plan, even if a run leaves it out.
+- A late teardown stays where it is without the mark, with no refusal, if a fixture under it is set up again afterwards, or is spoiled by a case that comes after that place. It then takes no other teardown along, but a late fixture under it may still move.
 - In a run, a teardown that moved waits until every test has been reported or left out. For that wait, a test is left out as soon as it's skipped or canceled. Otherwise it waits for just what any teardown would.
 - A run is a success once it has finished with every test passed and no setup or teardown failed. So a cancellation that cost no test doesn't spoil it, and a run with no tests is a success.

@@ -143,7 +143,8 @@ The dry run is: set up `cloud`, `a`, set up `cache`, `b`, tear down `cache`, tea
 - **The teardown moves to the end of the plan.** Those that move come in the reverse of the order of their setups. The setups, the order of the cases and the cost don't change.
 - **In a run, it waits until every test has been reported or left out,** however many steps you take. That adds no wait for an unrelated teardown. But like any teardown, it may wait for one that a skipped or canceled test of its own would have waited for.
 - **Only the last setup's teardown moves,** if the fixture is set up several times, for variants or after a spoil.
-- **The fixtures under a late one stay up for its teardown,** so theirs move too, even if they aren't marked. A later test may have spoiled one by then.
+- **The fixtures under a late one stay up for its teardown,** so theirs move too, even if they aren't marked.
+- **It never moves past a case that spoils a fixture under it,** directly or not. It then stays where it is without the mark. If it would follow that case even unmarked, it moves as usual.
 - **It can't move if a fixture under it is set up again afterwards,** in another variant or after a spoil, since only one setup of a fixture is up at a time. It then stays where it is without the mark, ahead of some tests. `plan.actions()` shows that.
 - **A per-test fixture that's marked late is refused** as `:late_per_test`.
 
@@ -174,7 +175,7 @@ To take turns, a run goes by a list of who uses which fixtures, who has them alo
 - No fixture has more users than its limit, or another user while a case has it alone.
 - A spoiling case only begins once every other case on that setup is over, or has been skipped and won't begin.
 
-For `late`, the planner marks a point after the last test, called the *barrier*. It's proved that no teardown after that point is handed out while a test is out or still to run. **That a late fixture's teardown is put there is only tested,** and it isn't put there if a fixture under it is set up again afterwards.
+For `late`, the planner marks a point after the last test, called the *barrier*. It's proved that no teardown after that point is handed out while a test is out or still to run. **That a late fixture's teardown is put there is only tested,** and it isn't put there if a fixture under it is spoiled or set up again afterwards.
 
 **Where the proofs stop.** They assume that memory doesn't run out, and that the claims of Stet's `graph` and standard libraries hold. Generic code is proved for the types that this package tries it with. Your own program's first `stet prove` or release proves some of it again for your types, which takes a minute or so.
 
@@ -190,7 +191,7 @@ For `late`, the planner marks a point after the last test, called the *barrier*.
 - That `next` hands out the earliest step that may go, and doesn't say to wait while one may.
 - That a spoiled fixture is replaced, and that nothing is set up on it once the spoiling case has begun.
 - That `limit` and `alone` change neither the dry run nor the cost.
-- Which teardowns `late` moves and in what order, that it changes nothing else in the dry run or the cost, and that it adds no wait for an unrelated teardown.
+- Which teardowns `late` moves and in what order, that none moves past a spoil under it, that it changes nothing else in the dry run or the cost, and that it adds no wait for an unrelated teardown.
 - How planning's time and memory grow.
 - `plan.actions()`, `plan.cost()`, `param`, and how things print.
 - That code which drops a step, reports one twice or copies a run doesn't compile. test/misuse.sh gives such code to the compiler.

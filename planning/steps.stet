@@ -27,7 +27,7 @@ pub fn lay_out(catalog: Catalog, cases: [Case]) -> Steps {
   claim every case: Case { result.count_of(case) == cases.count_of(case) }
 
   sharing = share_fixtures(catalog, cases)
-  is_moved = moved_teardowns(catalog, sharing.lifetimes)
+  is_moved = moved_teardowns(catalog, cases, sharing.lifetimes)
   has_turns = not catalog.contested().is_empty()
   var builder = Builder { catalog, lifetimes: sharing.lifetimes }
   for position, case in cases {
