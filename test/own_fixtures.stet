@@ -1,0 +1,95 @@
+// A fixture that a test has to itself mustn't make taking turns slow. Each suite is timed with and
+// without the turns on those fixtures, so that the machine's speed doesn't matter.
+import fixtures { Fixture, Next, Plan, Run, Test }
+
+const most_slowdown = 8  // It's about 2 at worst on a quiet machine.
+
+// How a test takes turns on its own fixture.
+type Turn = free | spoils | alone | limit
+
+// The tests need each set of instruments in rotation, and an instrument has a limit of 1.
+data Shape { turn: Turn, rotation: [List<Text>], test_count: Size, most_out: Size }
+
+fn plan_of(shape: Shape) -> Plan<Int> {
+  var declared = Set.of(shape.rotation.flat_map(names => names))
+    .map(name => Fixture<Int> { name, scope: :shared, limit: 1 })
+  var tests = List<Test>()
+  for n in 0..shape.test_count {
+    own = "own{n}"
+    limit: Int? = if shape.turn is :limit { 1 } else { none }
+    declared.push(Fixture { name: own, scope: :shared, limit })
+    tests.push(Test {
+      name: "t{n}",
+      needs: shape.rotation[n % shape.rotation.size] + [own],
+      alone: if shape.turn is :alone { [own] } else { [] },
+      spoils: if shape.turn is :spoils { [own] } else { [] },
+    })
+  }
+
+  Plan<Int>.new(declared, tests) catch refusal { panic("{refusal}") }
+}
+
+// Takes every step that it can, and then reports the oldest. Returns the steps, and how long that
+// took. Once its time is up, it cancels the run.
+fn perform(shape: Shape, time_allowed: Duration) -> (List<Text>, Duration) {
+  start = Clock.monotonic()
+  var run = Run<Int, Int, Text>.new(plan_of(shape))
+  var out = Deque<Next<Int, Int>>(), steps = List<Text>()
+  loop {
+    while out.size < shape.most_out {
+      match run.next() {
+        :wait | :finished => break
+        step => out.push_back(step)
+      }
+    }
+
+    match out.pop_front() else break {
+      :setup(step) => {
+        steps.push("set up {step.fixture}")
+        run.setup_succeeded(step, 0)
+      }
+      :test(step) => {
+        steps.push("test {step.case}")
+        run.test_passed(step)
+      }
+      :teardown(step) => {
+        steps.push("tear down {step.fixture}")
+        run.teardown_succeeded(step)
+      }
+      :wait | :finished => panic("only steps were taken")
+    }
+
+    if Clock.monotonic() - start > time_allowed { run.cancel() }
+  }
+
+  for _ in take out { panic("every step has been reported") }
+  elapsed = Clock.monotonic() - start
+  if elapsed <= time_allowed and not run.summary().is_success() { panic("{shape} didn't pass") }
+  (steps, elapsed)
+}
+
+// A busy machine can spoil a timing, so it has three tries.
+fn check(shape: Shape) {
+  for _ in 0..3 {
+    (expected, plain) = perform(Shape { ..shape, turn: :free }, time_allowed: 1h)
+    (steps, elapsed) = perform(shape, time_allowed: plain * most_slowdown)
+    Console.print("{shape}: {elapsed}, and {plain} without those turns")
+    if elapsed > plain * most_slowdown { continue }
+    if steps != expected {
+      panic("turns that nobody waits for change the steps of {shape}")
+    }
+
+    return
+  }
+
+  panic("the tests' own fixtures slow down {shape}")
+}
+
+fn main() {
+  rotation: List<List<Text>> = [["scope"], ["psu"], ["scope", "psu"]]
+  for turn in [Turn.spoils, :alone, :limit] {
+    for most_out in [Size.max_items(), 8] {
+      check(Shape { turn, rotation, test_count: 100_000, most_out })
+    }
+  }
+}
