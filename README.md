@@ -122,7 +122,11 @@ Here nothing else uses `db` while `migrate` runs, and `wipe` waits until the oth
 - **Only `spoils` changes the dry run and the cost.**
 - **`alone` and `spoils` name shared fixtures that the test depends on,** directly or not. Any other name is refused as `:exclusive_missing`, `:exclusive_per_test` or `:exclusive_unused`, and a limit below 1 as `:limit_below_one`.
 
-Waiting usually costs little, even for 100,000 tests. It's slow when tests keep being passed on two busy fixtures, and they differ in which others they spoil, have alone or use under a limit. Every such combination is tried again after a report. 100,000 tests take about 5 seconds with 1,000 combinations, and about 2 minutes if each has its own (see REVIEWS.md).
+Waiting usually costs little: 100,000 tests take about a second, even if each also spoils a fixture of its own, has it alone or uses it under a limit. These suites are still slow:
+- **Tests keep being passed on two busy fixtures, and use many combinations of other widely used ones** that are spoiled, had alone or limited. Every combination is tried again after a report. 100,000 tests take about 5 seconds with 1,000 combinations, and about 90 if each has its own.
+- **Tests keep being passed on two busy fixtures, after each really had to wait for a different third one.** With 50,000 of those, each spoiling a table that another test was still reading, a run takes about 30 seconds.
+- **Thousands of setups fail while they all stand behind one fixture that a test has alone.** With 100,000 such tests, a run takes about 10 seconds.
+- **A long chain of fixtures has a limit on each.** A chain of 10,000 takes about 6 seconds and 4 GB.
 
 ## Putting off a slow teardown
 A fixture is normally torn down just after its last test. Mark a shared one as `late` to get the tests' results first.
@@ -192,8 +196,8 @@ For `late`, the planner marks a point after the last test, called the *barrier*.
 - That a spoiled fixture is replaced, and that nothing is set up on it once the spoiling case has begun.
 - That `limit` and `alone` change neither the dry run nor the cost.
 - Which teardowns `late` moves and in what order, that none moves past a spoil under it, that it changes nothing else in the dry run or the cost, and that it adds no wait for an unrelated teardown.
-- How planning's time and memory grow.
+- How the time and memory of planning and running grow.
 - `plan.actions()`, `plan.cost()`, `param`, and how things print.
 - That code which drops a step, reports one twice or copies a run doesn't compile. test/misuse.sh gives such code to the compiler.
 
-Besides examples, random suites are run with random overlaps, failures and cancellations, and audited against a separate model. A second model predicts every answer of `next`. test/large.stet plans and runs suites of up to 200,000 cases or 100,000 fixtures, each in a few seconds at most. test/parameters.stet checks that parameters add little to planning's time.
+Besides examples, random suites are run with random overlaps, failures and cancellations, and audited against a separate model. A second model predicts every answer of `next`. test/large.stet plans and runs suites of up to 200,000 cases or 100,000 fixtures, each in a few seconds at most. test/parameters.stet checks that parameters add little to planning's time, and test/own_fixtures.stet that turns on a test's own fixtures add little to a run's.

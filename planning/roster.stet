@@ -24,7 +24,13 @@ pub const no_demand: DemandId = 0
 
 // A case, or a shared fixture's setup or teardown. That's a single step, unless it's a case with
 // per-test fixtures, whose steps run from one join to another.
-pub data User { first: StepId, last: StepId, case: StepId?, demand: DemandId }
+pub data User {
+  first: StepId,
+  last: StepId,
+  case: StepId?,
+  demand: DemandId,
+  common: DemandId = no_demand,  // The part of that which many other demands have too.
+}
 
 // Only contested fixtures and their users are listed, so most plans have none.
 pub data Roster {
@@ -51,6 +57,14 @@ pub fn Roster.demand_at(self, step: StepId) -> DemandId {
   if @user_from(step) is some(id) { @users[id].demand } else { no_demand }
 }
 
+// The part of a step's demand that it first stands in line for.
+pub fn Roster.common_at(self, step: StepId) -> DemandId {
+  proved require @is_sound()
+  claim never panics
+
+  if @user_from(step) is some(id) { @users[id].common } else { no_demand }
+}
+
 // Whether every id is in range, and every user can get a turn once those before it are over.
 pub fn Roster.is_sound(self) -> Bool {
   @demands.size > 0
@@ -62,6 +76,10 @@ pub fn Roster.is_sound(self) -> Bool {
     })
     and every id, user in @users {
       user.demand < @demands.size
+        and user.common < @demands.size
+        and (every resource, access in @demands[user.common] {
+          @demands[user.demand].get(resource) == access
+        })
         and @by_step.get(user.first) == id
         and every resource, access in @demands[user.demand] {
           (user.case is none or user.first <= @resources[resource].last_case)

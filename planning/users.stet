@@ -2,7 +2,7 @@
 
 import ./catalog { Catalog, FixtureId, TestEntry }
 import ./layout { StepId }
-import ./roster { Access, DemandId, Resource, ResourceId, Roster, User }
+import ./roster { Access, DemandId, Resource, ResourceId, Roster, User, no_demand }
 import ./steps { Steps }
 
 // Users are counted by fixture and not by setup. A case is a user until its per-test teardowns have
@@ -42,6 +42,7 @@ pub fn find_users(catalog: Catalog, steps: Steps) -> Roster {
     }
   }
 
+  finder.find_common_parts()
   take finder.roster
 }
 
@@ -98,8 +99,32 @@ fn Finder.add_user(
 ) {
   if wanted.is_empty() { return }
 
-  demand = @demand_ids.get_or_insert(wanted, @roster.demands.size)
-  if demand == @roster.demands.size { @roster.demands.push(Map.of_pairs(wanted)) }
+  demand = @demand_for(wanted)
   for step in first..=last { @roster.by_step[step] = @roster.users.size }
   @roster.users.push(User { first, last, case, demand })
+}
+
+fn Finder.demand_for(edit self, wanted: List<(ResourceId, Access)>) -> DemandId {
+  if wanted.is_empty() { return no_demand }
+
+  demand = @demand_ids.get_or_insert(wanted, @roster.demands.size)
+  if demand == @roster.demands.size { @roster.demands.push(Map.of_pairs(wanted)) }
+  demand
+}
+
+// Of n demands, a resource is common if more than √n have it. Few resources can be, and any other
+// is in few demands. This only affects how fast the lobby is.
+fn Finder.find_common_parts(edit self) {
+  var counts = List.filled(@roster.resources.size, 0)
+  for demand in @roster.demands {
+    for resource, _ in demand { counts[resource] += 1 }
+  }
+
+  few = @roster.demands.size.isqrt()
+  parts = @roster.demands.map(demand => demand.filter_map((resource, access) => {
+    if counts[resource] > few { (resource, access) } else { none }
+  }))
+
+  commons = parts.map(part => @demand_for(part))
+  for edit user in @roster.users { user.common = commons[user.demand] }
 }

@@ -3,10 +3,15 @@
 // Trying every step after each report would take quadratic time. So steps with the same demand
 // stand in one line, and only its head is tried. A head that's turned away is parked at the door
 // that was shut, until a user of that resource leaves.
+//
+// A fixture for each test would make a line for each. So a step first stands in the line for just
+// the common part of its demand. It only moves to the line for all of it if the rest keeps it out.
+
+part proofs/lobby
 
 import ../planning/layout { StepId }
-import ../planning/roster { Roster, UserId }
-import ./heads { Heads }
+import ../planning/roster { DemandId, Roster, UserId }
+import ./heads { Heads, Place, is_earlier }
 import ./occupancy { Door, Occupancy }
 
 // A heap can't remove a step from its middle. So a line may have steps that aren't waiting any
@@ -14,7 +19,7 @@ import ./occupancy { Door, Occupancy }
 pub type Lobby {
   pub readonly occupancy: Occupancy,
   pub readonly waiting: Set<StepId>,
-  lines: List<Heap<StepId>>,  // One for each demand.
+  lines: List<Heap<Place>>,  // One for each demand.
   heads: Heads,
 }
   claim @lines.size == @occupancy.roster.demands.size
@@ -22,19 +27,26 @@ pub type Lobby {
     if @occupancy.roster.user_from(step) is some(id) { @occupancy.presences[id] is :expected }
   }
 
-  // No waiting step is forgotten. It's in its line, whose head is called or parked.
-  claim every step in @waiting { @lines[@occupancy.roster.demand_at(step)].items().has(step) }
-  claim every demand in 0..@lines.size {
-    every step in @lines[demand].items() { @occupancy.roster.demand_at(step) == demand }
+  // No waiting step is forgotten. It's in one of its lines, whose head is called or parked.
+  claim every step in @waiting {
+    @stands_in(@occupancy.roster.common_at(step), step)
+      or @stands_in(@occupancy.roster.demand_at(step), step)
   }
 
-  claim every demand in 0..@lines.size {
-    if @lines[demand].peek() is some(head) { @heads.lists(head) }
+  claim every line in 0..@lines.size {
+    every place in @lines[line].items() { place.line == line }
   }
 
-  // A step is only parked at a door that it has to pass, and that's shut or has a call out.
+  claim every line in 0..@lines.size {
+    if @lines[line].peek() is some(head) { @heads.lists(head) }
+  }
+
+  // A head is only parked at a door that its line has to pass, and that's shut or has a call out.
   claim every door: Door {
-    every step in @heads.parked_at(door) { is_on_way(door, step, @occupancy.roster) }
+    every head in @heads.parked_at(door) {
+      @occupancy.roster.demands.get(head.line) is some(demand)
+        and demand.get(door.resource) == door.access
+    }
   }
 
   claim every door: Door { @occupancy.is_shut(door) or @heads.attends(door) }
@@ -46,7 +58,7 @@ pub fn Lobby.new(take roster: Roster) -> Lobby {
   claim every presence in result.occupancy.presences { presence is :expected }
 
   Lobby {
-    lines: List.filled_by(roster.demands.size, _ => Heap<StepId>()),
+    lines: List.filled_by(roster.demands.size, _ => Heap<Place>()),
     occupancy: Occupancy.new(roster),
     waiting: Set(),
     heads: Heads.new(),
@@ -65,10 +77,14 @@ pub fn Lobby.add(edit self, step: StepId) {
   }
 
   @waiting.add(step)
-  edit line = @lines[@occupancy.roster.demand_at(step)]
+  line_up(Place { step, line: @occupancy.roster.common_at(step) }, edit @lines, edit @heads)
+}
+
+fn line_up(place: Place, edit lines: [Heap<Place>], edit heads: Heads) {
+  edit line = lines[place.line]
   previous = line.peek()
-  line.push(step, is_earlier)
-  if line.peek() is some(head) and previous != head { @heads.call(head) }
+  line.push(place, is_earlier)
+  if line.peek() is some(head) and previous != head { heads.call(head) }
 }
 
 // Takes a step out without giving it a turn.
@@ -104,18 +120,22 @@ pub fn Lobby.admit(edit self) -> StepId? {
   while @heads.has_calls() {
     invariant identical(@occupancy, old @occupancy)
     invariant every step: StepId { @waiting.has(step) == (old @waiting).has(step) }
-    decreases (@line_total(), @heads.due_count(@occupancy))
+    decreases (@exits_left(), @heads.due_count(@occupancy))
 
     step = @try_head() else continue
     if @occupancy.roster.user_from(step) is some(id) { @occupancy.enter(id) }
     return step
   }
 
+  prove every step in @waiting { not @occupancy.has_room(@occupancy.roster.demand_at(step)) } by {
+    parked_means_no_room(self, step)
+  }
+
   none
 }
 
 // Tries the earliest head that has been called. It takes that step out and returns it, or else
-// parks it.
+// parks it or moves it to its other line.
 fn Lobby.try_head(edit self) -> StepId? {
   proved require @heads.has_calls()
   claim never panics
@@ -128,20 +148,46 @@ fn Lobby.try_head(edit self) -> StepId? {
     (old @waiting).has(step) and @occupancy.has_room(@occupancy.roster.demand_at(step))
   }
 
-  claim @line_total() <= (old self).line_total()
-  claim @line_total() < (old self).line_total()
+  claim @exits_left() <= (old self).exits_left()
+  claim @exits_left() < (old self).exits_left()
     or @heads.due_count(@occupancy) < (old @heads).due_count(@occupancy)
 
-  step = @heads.next(@occupancy)
-  demand = @occupancy.roster.demand_at(step)
-  if @lines[demand].peek() != step { return none }
-  if @occupancy.obstacle(demand) is some(door) {
-    @heads.park(step, door)
+  head = @heads.next(@occupancy)
+  Place { step, line } = head
+  if @lines.get(line)?.peek() != head { return none }
+  if @occupancy.obstacle(line) is some(door) {
+    @heads.park(head, door)
     return none
   }
 
-  @lines[demand].pop(is_earlier)
-  if @lines[demand].peek() is some(head) { @heads.call(head) }
+  @lines[line].pop(is_earlier)
+  proof one_more_place((old @lines)[line].items(), @lines[line].items(), head, @occupancy.roster)
+  prove exits_in(@lines, @occupancy.roster)
+    == (old self).exits_left() - exits_from(head, @occupancy.roster)
+  prove every at in 0..@lines.size {
+    every other in (old @lines)[at].items() { other == head or @lines[at].items().has(other) }
+  }
+
+  if @lines[line].peek() is some(following) { @heads.call(following) }
+  demand = @occupancy.roster.demand_at(step)
+  if line != demand and @occupancy.obstacle(demand) is not none {
+    place = Place { step, line: demand }
+    line_up(place, edit @lines, edit @heads)
+    proof one_more_place(
+      @lines[demand].items(),
+      (old @lines)[demand].items(),
+      place,
+      @occupancy.roster,
+    )
+    prove exits_in(@lines, @occupancy.roster) == (old self).exits_left() - 1
+    prove @lines[demand].items().has(place)
+    prove every at in 0..@lines.size {
+      every other in (old @lines)[at].items() { other == head or @lines[at].items().has(other) }
+    }
+
+    return none
+  }
+
   if @waiting.swap_remove(step) { step } else { none }
 }
 
@@ -166,12 +212,6 @@ pub fn Lobby.leave(edit self, id: UserId) {
   @occupancy.leave(id)
 }
 
-fn is_earlier(a: StepId, b: StepId) -> Bool { a < b }
-
-spec fn Lobby.line_total(self) -> Int { @lines.sum(line => line.size) }
-
-spec fn is_on_way(door: Door, step: StepId, roster: Roster) -> Bool {
-  require roster.is_sound()
-
-  roster.demands[roster.demand_at(step)].get(door.resource) == door.access
+spec fn Lobby.stands_in(self, line: DemandId, step: StepId) -> Bool {
+  line < @lines.size and @lines[line].items().has(Place { step, line })
 }

@@ -1,7 +1,8 @@
 import random
 import ../planning/roster { Demand, Resource, User }
 
-// Each user is a case of one step, with one of a few demands on three resources.
+// Each user is a case of one step, with one of a few demands on three resources. A random
+// part of that is common.
 fn random_roster(edit rng: random.Rng, user_count: Size) -> Roster {
   var roster = Roster { resources: List.filled_by(3, _ => Resource { limit: 1 + rng.below(3) }) }
   for _ in 0..6 {
@@ -15,13 +16,20 @@ fn random_roster(edit rng: random.Rng, user_count: Size) -> Roster {
 
   for id in 0..user_count {
     demand = rng.below(roster.demands.size)
-    roster.users.push(User { first: id, last: id, case: id, demand })
+    common = rng.choice(parts_of(demand, roster)) else panic("a demand is a part of itself")
+    roster.users.push(User { first: id, last: id, case: id, demand, common })
     roster.by_step[id] = id
     for resource, _ in roster.demands[demand] { roster.resources[resource].last_case = id }
   }
 
   expect roster.is_sound()
   roster
+}
+
+fn parts_of(whole: DemandId, roster: Roster) -> List<DemandId> {
+  List.filled_by(roster.demands.size, id => DemandId(id)).filter(id => {
+    roster.demands[id].all((resource, access) => roster.demands[whole].get(resource) == access)
+  })
 }
 
 test "the step that's admitted is always the earliest that may go" (seed: u64) {
