@@ -60,6 +60,25 @@ pub fn Suite.mark_some_late(edit self, edit rng: random.Rng) {
   }
 }
 
+// Declares a few more fixtures, anywhere in the list, that no test needs.
+pub fn Suite.add_unused(edit self, edit rng: random.Rng) {
+  for n in 0..1 + rng.below(3) {
+    is_shared = rng.below(2) == 0
+    allowed = @declared.filter(fixture => fixture.scope is :shared or not is_shared)
+    fixture = Fixture<Int> {
+      name: "unused{n}",
+      needs: random_needs(allowed, edit rng),
+      variants: List.filled_by(rng.below(3), variant => variant),
+      cost: [0, 1, 1000][rng.below(3)],
+      scope: if is_shared { :shared } else { :per_test },
+      limit: if rng.below(2) == 0 { 1 } else { none },
+      late: is_shared and rng.below(2) == 0,
+    }
+
+    @declared.insert(rng.below(@declared.size + 1), fixture)
+  }
+}
+
 fn random_needs(allowed: [Fixture<Int>], edit rng: random.Rng) -> List<Text> {
   var needs = List<Text>()
   for _ in 0..rng.below(4) {

@@ -1,4 +1,7 @@
 import fixtures { Fixture, Plan, Test }
+import random
+import ./audit { Audit, Step }
+import ./suites { Suite, random_suite_of_kind }
 
 const db = Fixture<Int> { name: "db", variants: [1, 2], cost: 50, scope: :shared }
 const rig = Fixture<Int> { name: "rig", variants: [1, 2], cost: 50, scope: :shared }
@@ -16,4 +19,45 @@ test "an unused fixture changes neither the cost nor the cases, wherever it's de
 test "an unused fixture that's faulty is still refused" {
   faulty = Fixture { ..probe, needs: ["rig", "cable"] }
   expect Plan<Int>.new([faulty, db, rig], spoiling_rig) fails :missing_fixture(_)
+}
+
+// All that a run answers to a caller who overlaps, fails and cancels steps as the seed says.
+fn answers(suite: Suite, seed: u64) -> List<Text> {
+  var rng = random.new(seed), auditor = Audit.new(suite)
+  var out = List<(Int, Step)>(), lines = List<Text>()
+  while lines.last() != "finished" {
+    if rng.below(200) == 0 { auditor.cancel() }
+    if out.is_empty() or rng.below(3) > 0 {
+      (number, step) = auditor.next()
+      match take step {
+        :wait => lines.push("wait")
+        :finished => lines.push("finished")
+        handed_out => {
+          lines.push("{auditor.actions()[number]}")
+          out.push((number, handed_out))
+        }
+      }
+    } else {
+      (number, step) = out.swap_remove(rng.below(out.size))
+      auditor.report(number, step, is_success: rng.below(10) > 0)
+    }
+  }
+
+  for _ in take out { panic("the run finished with a step out") }
+  lines
+}
+
+test "in any suite, the fixtures that no test depends on change no plan and no run" (seed: u64) {
+  var rng = random.new(seed)
+  var suite = random_suite_of_kind(edit rng, is_contested: each(false, true))
+  if rng.below(2) == 0 { suite.mark_some_late(edit rng) }
+  suite.add_unused(edit rng)
+  used = suite.declared.filter(fixture => {
+    suite.tests.any(declared => suite.closure(declared.name).has(fixture.name))
+  })
+
+  plan = Plan<Int>.new(suite.declared, suite.tests)
+  without = Plan<Int>.new(used, suite.tests)
+  expect plan.actions() == without.actions() and plan.cost() == without.cost()
+  expect answers(suite, seed) == answers(Suite { ..suite, declared: used }, seed)
 }
