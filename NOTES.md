@@ -18,6 +18,7 @@ None.
 12. A late fixture's last teardown is never handed out while a test is out or still to run, unless a fixture under it is set up again afterwards, or rule 14 keeps it in place.
 13. Marking a fixture late changes neither the setups, the order of the cases nor the cost.
 14. The late mark never moves a teardown past a test that spoils a fixture under it.
+15. Sound fixtures that no test depends on change no plan and no run.
 
 ## Other rules
 - Every declaration is checked, including fixtures that no test needs. If there are several faults, one is reported.

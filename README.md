@@ -66,7 +66,7 @@ login[db=sqlite]: skipped, as db[db=sqlite] failed
 demo/main.stet is a longer example, with a seeded database.
 
 ## Planning
-A fixture is `:per_test` unless you make it `:shared`, and costs 1 unless you say otherwise. A test becomes one *case* for each combination of the variants of the fixtures that it needs, directly or not.
+A fixture is `:per_test` unless you make it `:shared`, and costs 1 unless you say otherwise. A test becomes one *case* for each combination of the variants of the fixtures that it needs, directly or not. A fixture that no test depends on changes no plan, cost, printed name or run, but is still refused if it's faulty.
 
 | Call | What it does |
 |-|-|
@@ -190,6 +190,7 @@ For `late`, the planner marks a point after the last test, called the *barrier*.
 ## What's only tested
 - That planning always comes back, that sound declarations get a plan, and that `max_cases` refuses no more and no less than it should.
 - The order that grouping chooses, and that it's repeatable, though the compiler does see to it that planning can't read a clock or anything else outside.
+- That fixtures which no test depends on change no plan and no run.
 - That a shared fixture is reused, that its variants never overlap, and just when each fixture is set up and torn down.
 - That a run takes turns by just the `limit`, `alone` and `spoils` that you declared.
 - That `next` hands out the earliest step that may go, and doesn't say to wait while one may.

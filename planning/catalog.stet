@@ -2,7 +2,7 @@
 
 part proofs/catalog
 
-import ./dependencies { Dependencies, are_in_range, is_order }
+import ./dependencies { Dependencies, are_in_range, inverse, is_order }
 import ./faults { depends_on, fixture_needs, is_cycle, is_declared, is_enough, is_fault }
 
 // A per-test fixture is set up afresh for each test. A shared one is reused while it can be.
@@ -114,7 +114,8 @@ pub fn Catalog.new<Param: Copy + Owned>(fixtures: [Fixture<Param>], tests: [Test
 
   positions = positions_by_name(fixtures)
   needs = checked_needs(fixtures, positions)
-  order = setup_order(fixtures, needs)
+  wanted = tests.flat_map(user => user.needs.filter_map(name => positions.get(name)))
+  order = setup_order(fixtures, needs, wanted)
   ids = inverse(order)
   prove every names: List<Text> { not is_cycle(names, fixtures) } by {
     order_rules_out_cycle(names, fixtures, positions, needs, order, ids)
@@ -227,31 +228,23 @@ fn resolve(user: Str, needs: [Text], positions: Map<Text, Size>) -> List<Size> {
   found.keys()
 }
 
-// Returns the fixtures' positions, each after those of the fixtures that it needs.
-fn setup_order<Param: Copy + Owned>(fixtures: [Fixture<Param>], needs: [List<Size>]) -> List<Size> {
+// Returns the fixtures' positions, each after those of the fixtures that it needs. `wanted` has
+// those that tests need, and a fixture that no test depends on has no say in the others' order.
+fn setup_order<Param: Copy + Owned>(
+  fixtures: [Fixture<Param>],
+  needs: [List<Size>],
+  wanted: [Size],
+) -> List<Size> {
   proved require needs.size == fixtures.size and are_needs_of(needs, fixtures)
   claim if fails refusal { refusal is :cycle(names) and is_cycle(names, fixtures) }
   claim if succeeds { is_order(result, needs) }
 
-  order = Dependencies.new(copy needs).order() catch cycle {
+  order = Dependencies.new(copy needs).order_for(wanted) catch cycle {
     fail Refusal.cycle(cycle.nodes.map(position => fixtures[position].name))
   }
 
   // The sort is stable and no shared fixture needs a per-test one, so dependencies stay first.
   order.sorted_by(position => fixtures[position].scope is :per_test)
-}
-
-// Returns where each number comes in the order.
-fn inverse(order: [Size]) -> List<Size> {
-  proved require every number in 0..order.size { order.has(number) }
-  claim result.size == order.size
-  claim every number in 0..order.size {
-    result[number] < order.size and order[result[number]] == number
-  }
-
-  var places = List.filled(order.size, Size(0))
-  for place, number in order { places[number] = place }
-  places
 }
 
 fn test_entries(

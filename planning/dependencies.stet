@@ -61,6 +61,34 @@ pub fn Dependencies.order(self) -> List<Size> fails Cycle {
   nodes
 }
 
+// Like `order`, but the starts and all that they lead to come first, in the order that they would
+// have if there were no other nodes.
+pub fn Dependencies.order_for(self, starts: [Size]) -> List<Size> fails Cycle {
+  claim if succeeds { is_order(result, @needs) }
+  claim if fails Cycle { nodes } { is_ring(nodes, @needs) }
+
+  all = @order()
+  var is_marked = List.filled(@needs.size, false)
+  reached = Set.of(@reachable(starts, edit is_marked))
+  own_needs =
+    List.filled_by(@needs.size, node => if reached.has(node) { copy @needs[node] } else { [] })
+  places = inverse(Dependencies.new(own_needs).order())
+  all.sorted_by(node => if reached.has(node) { places[node] } else { places.size })
+}
+
+// Returns where each number comes in the order.
+pub fn inverse(order: [Size]) -> List<Size> {
+  proved require every number in 0..order.size { order.has(number) }
+  claim result.size == order.size
+  claim every number in 0..order.size {
+    result[number] < order.size and order[result[number]] == number
+  }
+
+  var places = List.filled(order.size, Size(0))
+  for place, number in order { places[number] = place }
+  places
+}
+
 fn Dependencies.has_ring(self, nodes: [Size]) -> Bool {
   nodes.size > 0
     and nodes.all(node => node < @needs.size)

@@ -2,6 +2,12 @@ test "a node comes after those that it needs" {
   expect Dependencies.new([[2], [], [1, 3], []]).order() == [1, 3, 2, 0]
 }
 
+test "a node that the starts don't lead to comes last, and doesn't bring its needs forward" {
+  dependencies = Dependencies.new([[2], [], [], [1, 2]])
+  expect dependencies.order() == [2, 0, 1, 3]
+  expect dependencies.order_for([3]) == [1, 2, 3, 0]
+}
+
 test "a cycle is given in order, without the nodes that only lead to it" {
   expect Dependencies.new([[1], [3], [1], [2]]).order() fails Cycle { nodes: [1, 3, 2] }
 }
