@@ -202,6 +202,51 @@ test "a late teardown doesn't wait for the other setups of a test that was skipp
   })
 }
 
+test "a late teardown doesn't wait for another on account of its own canceled case" {
+  _ = play([cloud, rig], needing([["cloud", "rig"]]), caller => {
+    _ = caller.take_steps()
+    for step in ["set up cloud", "set up rig[rig=1]"] { _ = caller.pass(step) }
+    expect caller.cancel() == "wait"
+    expect caller.pass("test a[rig=1]") == "tear down rig[rig=1], tear down cloud, wait"
+  })
+}
+
+test "a late teardown doesn't wait for another on account of its own skipped case" {
+  key = Fixture<Int> { name: "key", scope: :shared }
+  _ = play([cloud, rig, key], needing([["cloud", "rig", "key"]]), caller => {
+    _ = caller.take_steps()
+    for step in ["set up cloud", "set up rig[rig=1]"] { _ = caller.pass(step) }
+    expect caller.botch("set up key") == "tear down rig[rig=1], tear down cloud, wait"
+  })
+}
+
+test "a late teardown waits for the one above it, but not for a setup that's left out" {
+  seed = Fixture<Int> { name: "seed", needs: ["cloud", "rig"], scope: :shared }
+  _ = play([cloud, rig, seed], needing([["seed"]]), caller => {
+    _ = caller.take_steps()
+    for step in ["set up cloud", "set up rig[rig=1]", "set up seed[rig=1]"] {
+      _ = caller.pass(step)
+    }
+
+    expect caller.cancel() == "wait"
+    expect caller.pass("test a[rig=1]") == "tear down seed[rig=1], wait"
+    expect caller.pass("tear down seed[rig=1]") == "tear down rig[rig=1], tear down cloud, wait"
+  })
+}
+
+test "a step that's left out can't hold a late teardown up by way of the one above it" {
+  seed = Fixture<Int> { name: "seed", needs: ["cloud"], scope: each(:shared, :per_test) }
+  folder = Fixture<Int> { name: "folder", limit: each(none, 1) }
+  _ = play([cloud, seed, folder], needing([["seed", "folder"]]), caller => {
+    _ = caller.take_steps()
+    for step in ["set up cloud", "set up seed"] { _ = caller.pass(step) }
+
+    // The folder is still being set up.
+    expect caller.cancel() == "tear down seed, wait"
+    expect caller.pass("tear down seed") == "tear down cloud, wait"
+  })
+}
+
 // Runs a on cloud and b on cache, one step at a time. Returns the teardowns and then the outcomes.
 fn run_serially(cancel_after: Str = "", broken: Str = "") -> List<Text> {
   var run = Run<Int, Text, Text>.new(Plan<Int>.new([cloud, cache], needing([["cloud"], ["cache"]])))
