@@ -71,7 +71,10 @@ pub fn Audit.next(edit self) -> (Int, Step) {
       expect @steps[number].inputs == @steps[value].inputs
       @steps[value].teardown = number
     }
-    :wait => expect @steps.any(record => record.state is :out)
+    :wait => {
+      expect @steps.any(record => record.state is :out)
+      @check_late_waits()
+    }
     :finished => {
       expect not @steps.any(record => record.state is :out)
       expect not any_value(@steps, (_, _) => true)
@@ -79,6 +82,20 @@ pub fn Audit.next(edit self) -> (Int, Step) {
   }
 
   (number, next)
+}
+
+// Once the tests are over, a teardown that moved only waits while a step that's out relies on its
+// value. It may also have to wait for its turn, and oracle.tests has the rules for that.
+fn Audit.check_late_waits(self) {
+  if @late.is_empty() or @run.summary().results.any(entry => entry.outcome is :unfinished) {
+    return
+  }
+
+  for value, record in @steps {
+    :setup(fixture) = record.action else continue
+    if not is_up(record) or not @late.has(:teardown(fixture)) { continue }
+    expect @suite.is_contested() or @steps.any(user => user.state is :out and user.holds.has(value))
+  }
 }
 
 fn is_up(setup: Record) -> Bool { setup.state is :succeeded and setup.teardown is none }

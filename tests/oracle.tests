@@ -61,9 +61,18 @@ pub fn Oracle.report(edit self, number: Int, is_success: Bool) {
 }
 
 pub fn Oracle.next(edit self) -> Action<Int>? {
+  are_tests_over =
+    not @steps.any(step => @will_run(step) or (step.action is :test(_) and step.state is :out))
+
+  // From then on, in a plan with a teardown that moved, no step waits just to be left out.
+  is_closing = are_tests_over and not @moved.is_empty()
   var ready = List<Int>()
   for at in 0..@steps.size {
-    if not @is_ready(at) { continue }
+    if is_closing and @steps[at].state is :to_come and not @may_be_needed(at) {
+      @steps[at].state = :left_out
+    }
+
+    if not @is_ready(at) or (@moved.has(at) and not are_tests_over) { continue }
     if @is_needed(at) { ready.push(at) } else { @steps[at].state = :left_out }
   }
 
@@ -82,13 +91,6 @@ fn Oracle.is_ready(self, at: Int) -> Bool {
     return false
   }
 
-  if @moved.has(at)
-      and @steps.any(
-        other => @will_run(other) or (other.action is :test(_) and other.state is :out)
-      ) {
-    return false
-  }
-
   if step.previous is some(previous) and not @steps[previous].has_ended() { return false }
   if step.action is :teardown(_) and step.previous is some(setup) {
     return @steps[setup..at].all(other => other.has_ended() or not other.under.has(setup))
@@ -104,6 +106,15 @@ fn Oracle.is_needed(self, at: Int) -> Bool {
     :test(_) => @will_run(@steps[at])
     :teardown(_) => @steps[at].previous is some(setup) and @steps[setup].state is :succeeded
   }
+}
+
+// A teardown may yet be needed while its setup is out.
+fn Oracle.may_be_needed(self, at: Int) -> Bool {
+  step = @steps[at]
+  @is_needed(at)
+    or (step.action is :teardown(_)
+      and step.previous is some(setup)
+      and @steps[setup].state is :out)
 }
 
 fn Oracle.will_run(self, step: Entry) -> Bool {

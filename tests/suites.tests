@@ -92,6 +92,11 @@ pub fn Suite.fixture(self, name: Str) -> Fixture<Int> {
   @declared.first_where(fixture => fixture.name == name) else panic("no fixture is named {name}")
 }
 
+pub fn Suite.is_contested(self) -> Bool {
+  @declared.any(fixture => fixture.limit is not none)
+    or @tests.any(declared => declared.alone.size + declared.spoils.size > 0)
+}
+
 pub fn Suite.test_named(self, name: Str) -> Test {
   @tests.first_where(declared => declared.name == name) else panic("no test is named {name}")
 }
