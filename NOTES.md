@@ -34,7 +34,7 @@ None.
 - A setup that fails gets no teardown, so it has to undo its own partial work. If the plan sets that fixture up again for other tests, it's tried again then.
 - A setup that no remaining test needs is left out, even if it doesn't itself depend on a fixture that failed.
 - A cancellation doesn't recall the steps that are out. Their reports count as usual, and a test that had already been skipped keeps its reason.
-- Skipped and canceled steps keep their place in the order. So a teardown may wait for a step that's out or waiting for its turn and doesn't use its fixture, if a test that was left out would have waited for it.
+- Skipped and canceled steps keep their place in the order. So a teardown may wait for a step that's out or waiting for its turn and doesn't use its fixture, if a test that was left out would have waited for it. In a plan with a teardown that moved, that stops once the tests are over, for every teardown.
 - A step gets the values of the fixtures in its own `needs`, and not of those under them. It gets the parameters of both.
 - A run needn't notice a step from another run.
 - A fixture's value can't hold a file or a connection.
@@ -46,5 +46,5 @@ None.
 - Limits and having a fixture alone change neither the dry run nor the cost. Grouping weighs a spoil like a switch of that fixture's variant, so a fixture may be spoiled and set up again for each variant of a costlier one. Where two fixtures weigh the same, the costlier is the one under the other, or else one that has several variants, or else the one whose first spoiling test is declared later.
 - The teardown of a late fixture's last setup moves to the end of the plan, along with those of the setups under it. They come after the last case's other teardowns, in the reverse of the order of their setups. That's the last setup in the plan, even if a run leaves it out.
 - A late teardown stays where it is without the mark, with no refusal, if a fixture under it is set up again afterwards, or is spoiled by a case that comes after that place. It then takes no other teardown along, but a late fixture under it may still move.
-- In a run, a teardown that moved waits until every test has been reported or left out. For that wait, a test is left out as soon as it's skipped or canceled. Otherwise it waits for just what any teardown would.
+- In a run, a teardown that moved waits until every test has been reported or left out. For that wait, a test is left out as soon as it's skipped or canceled. After that it only waits for its own setup, for the setups and teardowns above it that are really performed, and for its turn.
 - A run is a success once it has finished with every test passed and no setup or teardown failed. So a cancellation that cost no test doesn't spoil it, and a run with no tests is a success.

@@ -145,7 +145,7 @@ const tests: List<Test> = [
 The dry run is: set up `cloud`, `a`, set up `cache`, `b`, tear down `cache`, tear down `cloud`.
 
 - **The teardown moves to the end of the plan.** Those that move come in the reverse of the order of their setups. The setups, the order of the cases and the cost don't change.
-- **In a run, it waits until every test has been reported or left out,** however many steps you take. That adds no wait for an unrelated teardown. But like any teardown, it may wait for one that a skipped or canceled test of its own would have waited for.
+- **In a run, it waits until every test has been reported or left out,** however many steps you take. After that it only waits for work that really uses its fixture, and for its turn on those under it. It never waits on account of a step that's left out.
 - **Only the last setup's teardown moves,** if the fixture is set up several times, for variants or after a spoil.
 - **The fixtures under a late one stay up for its teardown,** so theirs move too, even if they aren't marked.
 - **It never moves past a case that spoils a fixture under it,** directly or not. It then stays where it is without the mark. If it would follow that case even unmarked, it moves as usual.
@@ -196,7 +196,7 @@ For `late`, the planner marks a point after the last test, called the *barrier*.
 - That `next` hands out the earliest step that may go, and doesn't say to wait while one may.
 - That a spoiled fixture is replaced, and that nothing is set up on it once the spoiling case has begun.
 - That `limit` and `alone` change neither the dry run nor the cost.
-- Which teardowns `late` moves and in what order, that none moves past a spoil under it, that it changes nothing else in the dry run or the cost, and that it adds no wait for an unrelated teardown.
+- Which teardowns `late` moves and in what order, that none moves past a spoil under it, that it changes nothing else in the dry run or the cost, and that once the tests are over they wait for no unrelated step.
 - How the time and memory of planning and running grow.
 - `plan.actions()`, `plan.cost()`, `param`, and how things print.
 - That code which drops a step, reports one twice or copies a run doesn't compile. test/misuse.sh gives such code to the compiler.

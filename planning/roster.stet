@@ -166,11 +166,22 @@ pub spec fn User.encloses(self, step: StepId, waits_for: [List<StepId>]) -> Bool
     and every earlier in waits_for[step] { earlier >= @first or waits_for[@first].has(earlier) }
 }
 
-// Whether each user is a single step or begins with a join, and its steps only serve its own case.
+// Whether each step only waits for what it did before, or for the step that begins its user's turn.
+pub spec fn adds_no_wait(after: [List<StepId>], before: [List<StepId>], roster: Roster) -> Bool {
+  after.size == before.size and every step in 0..after.size {
+    every earlier in after[step] {
+      before[step].has(earlier)
+        or (roster.by_step.get(step) is some(id) and roster.users.get(id)?.first == earlier)
+    }
+  }
+}
+
+// Whether each user is a single step or a case that begins with a join, and its steps only serve
+// that case.
 pub spec fn has_cases_in(roster: Roster, layout: Layout) -> Bool {
   every user in roster.users {
     user.first <= user.last < layout.kinds.size
-      and (user.first == user.last or layout.kinds[user.first] is :join)
+      and (user.first == user.last or (user.case is not none and layout.kinds[user.first] is :join))
       and (if user.case is some(case) { user.first <= case <= user.last })
       and every step in user.first..=user.last {
         user.is_served_by(step, layout) and (layout.kinds[step] is :case) == (user.case == step)

@@ -4,7 +4,7 @@
 part proofs/dispatcher
 
 import ../planning/layout { StepId }
-import ../planning/roster { Roster, UserId, has_turns_in }
+import ../planning/roster { Roster, UserId, adds_no_wait, has_turns_in }
 import ./lobby { Lobby }
 import ./occupancy { Presence, earliest_has_room }
 import ./schedule { Schedule, only_looks_back, same_progress }
@@ -23,9 +23,8 @@ pub type Dispatcher { pub readonly schedule: Schedule, pub readonly lobby: Lobby
     }
   }
 
-  claim every method {
-    identical(@roster(), (old self).roster()) and @schedule.waits_for == old @schedule.waits_for
-  }
+  claim every method { identical(@roster(), (old self).roster()) }
+  claim every method except [rewire] { @schedule.waits_for == old @schedule.waits_for }
 
 pub fn Dispatcher.new(take waits_for: List<List<StepId>>, take roster: Roster) -> Dispatcher {
   proved require only_looks_back(waits_for), roster.is_sound(), has_turns_in(roster, waits_for)
@@ -117,6 +116,29 @@ pub fn Dispatcher.end(edit self, step: StepId) {
   @schedule.end(step)
   id = @lobby.occupancy.roster.by_step.get(step) else return
   if @lobby.occupancy.roster.users[id].last == step { @lobby.leave(id) }
+}
+
+// Has the steps wait for less.
+pub fn Dispatcher.rewire(edit self, take waits_for: List<List<StepId>>) {
+  proved require only_looks_back(waits_for), has_turns_in(@roster(), waits_for)
+  proved require adds_no_wait(waits_for, @schedule.waits_for, @roster())
+  claim never panics
+  claim @schedule.waits_for == old waits_for and identical(@lobby, old @lobby)
+  claim every step in 0..@schedule.stages.size {
+    same_progress(@schedule.stages[step], old @schedule.stages[step])
+  }
+
+  prove every step, id in @roster().by_step {
+    @schedule.is_waiting(step)
+      or step == @roster().users[id].first
+      or @has_ended(@roster().users[id].first)
+  } by {
+    if not @schedule.is_waiting(step) and @roster().users[id].first < step {
+      first_ends_first(self, id, step)
+    }
+  }
+
+  @schedule.rewire(waits_for)
 }
 
 // If the step is held, it goes back to the schedule and is started again.

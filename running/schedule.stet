@@ -131,12 +131,7 @@ pub fn Schedule.end(edit self, step: StepId) {
     other == step or same_progress(@stages[other], old @stages[other])
   }
 
-  while not @parked[step].is_empty() {
-    decreases @parked[step].size
-
-    @wake_one(step)
-  }
-
+  @wake_all(step)
   @stages[step] = :ended
   @started_count -= 1
 }
@@ -150,6 +145,51 @@ pub fn Schedule.put_back(edit self, step: StepId) {
   @stages[step] = :queued
   @started_count -= 1
   @queue.push(step, is_earlier)
+}
+
+// Changes what the steps wait for.
+pub fn Schedule.rewire(edit self, take waits_for: List<List<StepId>>) {
+  proved require waits_for.size == @stages.size, only_looks_back(waits_for)
+  proved require every step in 0..@stages.size {
+    @is_waiting(step) or every earlier in waits_for[step] { @stages[earlier] is :ended }
+  }
+
+  claim never panics
+  claim @waits_for == old waits_for
+  claim every step in 0..@stages.size { same_progress(@stages[step], old @stages[step]) }
+
+  for blocker in 0..@stages.size {
+    invariant @stages.size == old @stages.size
+      and every step in 0..blocker { @parked[step].is_empty() }
+    invariant every step in 0..@stages.size { same_progress(@stages[step], old @stages[step]) }
+
+    @wake_all(blocker)
+  }
+
+  prove every step in 0..@stages.size {
+    if @stages[step] is :parked(blocker) { @parked[blocker].has(step) }
+  }
+
+  prove every stage in @stages { stage is not :parked(_) }
+  @unchecked = waits_for.map(earlier => Size(earlier.size))
+  @waits_for = waits_for
+}
+
+fn Schedule.wake_all(edit self, blocker: StepId) {
+  require blocker < @stages.size
+  claim @waits_for == old @waits_for and @parked[blocker].is_empty()
+  claim every other in 0..@stages.size { other == blocker or @parked[other] == old @parked[other] }
+  claim @unended_count() == (old self).unended_count() and @started_count == old @started_count
+  claim every step in 0..@stages.size { same_progress(@stages[step], old @stages[step]) }
+
+  while not @parked[blocker].is_empty() {
+    decreases @parked[blocker].size
+    invariant @parked.size == old @parked.size and every other in 0..@stages.size {
+      other == blocker or @parked[other] == old @parked[other]
+    }
+
+    @wake_one(blocker)
+  }
 }
 
 // Moves one of the steps that are parked on `blocker` back to the queue.

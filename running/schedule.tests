@@ -37,3 +37,13 @@ test "the step that starts is always the earliest that's ready" (edges: [u8; 8],
     expect schedule.started_count == started.size
   }
 }
+
+test "a step that no longer waits for the one it's parked on is started" {
+  var schedule = Schedule.new([[], [0], [0, 1]])
+  expect schedule.start_next() == 0 and schedule.start_next() is none
+
+  schedule.rewire([[], [], [1]])
+  expect schedule.start_next() == 1 and schedule.start_next() is none
+  schedule.end(1)
+  expect schedule.start_next() == 2
+}

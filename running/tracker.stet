@@ -1,15 +1,16 @@
 // Tracks one run of a layout, and decides which of its steps are performed and which are skipped.
 //
-// Every step goes through the schedule, even one that's skipped. So failures and cancellation never
-// change the order of steps, and a teardown can't be lost or come early.
+// Every step goes through the schedule, even one that's skipped. So a teardown can't be lost or
+// come early, whatever fails or is canceled.
 //
 // The layout's barrier starts like any other step, but only ends once no case is pending or
-// running.
+// running. The run is then closing, and a step that's left out no longer waits for others.
 
 part proofs/tracker
 
 import ../planning/layout { Layout, StepId }
 import ../planning/roster { Roster, UserId, has_cases_in, has_turns_in }
+import ./closing { closing_waits, guards_teardowns }
 import ./dispatcher { Dispatcher, first_ends_first }
 
 pub type Status =
@@ -29,16 +30,20 @@ pub type Tracker {
   pub readonly is_canceled: Bool,
   dispatcher: Dispatcher,
   settled_count: Size,  // How many steps, from the first, are known not to be open cases.
+  is_closing: Bool,     // Whether the barrier has been lifted.
 }
-  claim @statuses.size == @layout.kinds.size and @dispatcher.schedule.waits_for == @layout.waits_for
+  claim @statuses.size == @layout.kinds.size
+  claim guards_teardowns(@dispatcher.schedule.waits_for, @layout)
+  claim @is_closing or @dispatcher.schedule.waits_for == @layout.waits_for
   claim @layout.is_complete() and has_cases_in(@dispatcher.roster(), @layout)
   claim every step in 0..@statuses.size { @agrees_with_schedule(step) }
 
   claim if @layout.barrier is some(barrier) { not @dispatcher.roster().by_step.has(barrier) }
   claim @settled_count <= @statuses.size
     and every step in 0..@settled_count { not @is_open_case(step) }
-  claim if @layout.barrier is some(barrier) and @dispatcher.has_ended(barrier) {
-    @settled_count >= barrier
+  claim if @layout.barrier is some(barrier) and @dispatcher.has_ended(barrier) { @is_closing }
+  claim if @is_closing {
+    @layout.barrier is some(barrier) and @settled_count >= barrier and not @is_at_barrier()
   }
 
   // A step is only performed if all the setups that it uses succeeded, and a join never is.
@@ -126,6 +131,7 @@ pub fn Tracker.new(take layout: Layout, take roster: Roster) -> Tracker {
     is_canceled: false,
     dispatcher: Dispatcher.new(layout.waits_for, roster),
     settled_count: 0,
+    is_closing: false,
     layout,
   }
 }
@@ -163,50 +169,50 @@ pub fn Tracker.next(edit self) -> Turn {
     }
   }
 
+  @lift_barrier()
   loop {
     decreases @work_left()
+    invariant @is_closing or @layout.barrier is none or @has_open_case()
     invariant every step in 0..@statuses.size {
       @statuses[step] == old @statuses[step]
         or (old @statuses[step] is :pending and @statuses[step] is :unneeded)
     }
 
-    turn = @advance() else continue
-
-    // The steps behind the barrier are the plan's last, so they only matter once no other may go.
-    if turn is not :wait or not @lift_barrier() { return turn }
+    if @advance() is some(turn) { return turn }
   }
 }
 
-// Ends the barrier if it has started and the tests are over, and returns whether it did.
-fn Tracker.lift_barrier(edit self) -> Bool {
+// Lets the barrier end if the tests are over, and has the steps that are left out stop waiting.
+fn Tracker.lift_barrier(edit self) {
   claim terminates
   claim never panics
   claim identical(@layout, old @layout) and @is_canceled == old @is_canceled
-  claim if result { @work_left() < (old self).work_left() } else { @statuses == old @statuses }
   claim every step in 0..@statuses.size {
     @statuses[step] == old @statuses[step]
       or (old @statuses[step] is :pending and @statuses[step] is :unneeded)
   }
 
   // Nothing but a test holds it up.
-  claim result
-    == ((old self).is_at_barrier() and every step in 0..@statuses.size { not @is_open_case(step) })
+  claim @is_closing == (@layout.barrier is not none and not @has_open_case())
 
-  barrier = @layout.barrier else return false
-  if @dispatcher.schedule.stages[barrier] is not :started { return false }
+  barrier = @layout.barrier else return
+  if @is_closing { return }
   while @settled_count < barrier {
     decreases barrier - @settled_count
 
     if @layout.kinds[@settled_count] is :case and @statuses[@settled_count] is :pending | :running {
-      return false
+      return
     }
 
     @settled_count += 1
   }
 
-  @statuses[barrier] = :unneeded
-  @dispatcher.end(barrier)
-  true
+  @is_closing = true
+  @dispatcher.rewire(closing_waits(@layout, @dispatcher.lobby.occupancy.roster))
+  if @dispatcher.schedule.stages[barrier] is :started {
+    @statuses[barrier] = :unneeded
+    @dispatcher.end(barrier)
+  }
 }
 
 // Takes one step from the schedule, or else from the lobby. Returns none if it held or skipped that
@@ -215,6 +221,7 @@ fn Tracker.advance(edit self) -> Turn? {
   claim terminates
   claim never panics
   claim identical(@layout, old @layout) and @is_canceled == old @is_canceled
+  claim @is_closing == old @is_closing
   claim match result {
     some(:perform(step)) =>
       step < @statuses.size and old @statuses[step] is :pending and @statuses[step] is :running
@@ -232,7 +239,7 @@ fn Tracker.advance(edit self) -> Turn? {
   }
 
   ready = @dispatcher.start_next()
-  if ready is some(step) and @layout.barrier == step { return none }
+  if ready is some(step) and @layout.barrier == step and not @is_closing { return none }
   if ready is some(step) and must_hold(step, @layout, @statuses, @dispatcher) {
     @dispatcher.hold(step)
     return none
@@ -278,7 +285,9 @@ pub fn Tracker.report(edit self, step: StepId, is_success: Bool) {
   }
 
   prove every user in @layout.users[step] {
-    @dispatcher.schedule.is_waiting(user) and not @dispatcher.lobby.waiting.has(user)
+    if @is_pending_case(user) {
+      @dispatcher.schedule.is_waiting(user) and not @dispatcher.lobby.waiting.has(user)
+    }
   }
 
   if is_success {
@@ -396,6 +405,10 @@ pub spec fn Tracker.is_pending_case(self, step: Int) -> Bool {
 
 spec fn Tracker.is_open_case(self, step: Int) -> Bool {
   @layout.kinds[step] is :case and @statuses[step] is :pending | :running
+}
+
+spec fn Tracker.has_open_case(self) -> Bool {
+  any step in 0..@statuses.size { @is_open_case(step) }
 }
 
 spec fn Tracker.is_at_barrier(self) -> Bool {

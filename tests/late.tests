@@ -190,7 +190,7 @@ test "a test that's left out doesn't keep a late teardown waiting for an unrelat
     }
 
     expect caller.pass("test b[rig=1]") == "tear down rig[rig=1], wait"
-    expect caller.cancel() == "tear down cloud, wait"
+    expect caller.cancel() == "tear down cache, tear down cloud, wait"
   })
 }
 

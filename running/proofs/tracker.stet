@@ -9,10 +9,10 @@ proof fn needed_user_is_not_gone(tracker: Tracker, id: UserId, step: StepId) {
   claim tracker.dispatcher.presences()[id] is not :gone
 
   user = tracker.dispatcher.roster().users[id]
-  prove step == user.last or user.encloses(step, tracker.layout.waits_for)
+  prove step == user.last or user.encloses(step, tracker.dispatcher.schedule.waits_for)
   prove user.is_served_by(step, tracker.layout)
   if user.case is not none and tracker.layout.kinds[step] is :teardown(setup) {
-    has_step(tracker.dispatcher.roster(), tracker.layout.waits_for, id, setup)
+    has_step(tracker.dispatcher.roster(), tracker.dispatcher.schedule.waits_for, id, setup)
   }
 }
 
@@ -26,6 +26,9 @@ proof fn has_step(roster: Roster, waits_for: [List<StepId>], id: UserId, step: S
 proof fn needed_step_has_setups(tracker: Tracker, step: StepId) {
   require step < tracker.statuses.size
   require tracker.statuses[step] is :pending, is_needed(step, tracker.layout, tracker.statuses)
-  require every earlier in tracker.layout.waits_for[step] { tracker.dispatcher.has_ended(earlier) }
+  require every earlier in tracker.dispatcher.schedule.waits_for[step] {
+    tracker.dispatcher.has_ended(earlier)
+  }
+
   claim every setup in tracker.layout.uses[step] { tracker.statuses[setup] is :succeeded }
 }
