@@ -91,6 +91,36 @@ test "with every combination in use, each case after the first costs one setup" 
   expect setup_count(plan, costliest.name) == costliest.variants.size
 }
 
+fn needing(name: Str, take needs: List<Text>) -> Test { Test { name, needs } }
+
+test "switches that cost the same come in the order of their fixtures' first tests" {
+  (db, browser, os) = (two_variants("db", 1), two_variants("browser", 1), two_variants("os", 1))
+  declared: List<Fixture<Int>> = each([db, browser, os], [browser, db, os], [os, browser, db])
+  tests = [needing("a", ["db"]), needing("b", ["browser"]), needing("c", ["os"])]
+  expect case_order(Plan<Int>.new(declared, tests[..2]))
+    == ["a[db=0]", "b[browser=0]", "a[db=1]", "b[browser=1]"]
+  expect case_order(Plan<Int>.new(declared, tests))
+    == ["a[db=0]", "b[browser=0]", "c[os=0]", "a[db=1]", "b[browser=1]", "c[os=1]"]
+}
+
+test "a costlier switch comes later, though its test is declared first" {
+  tests = [needing("a", ["db"]), needing("b", ["browser"])]
+  expect case_order(Plan<Int>.new([two_variants("db", 2), two_variants("browser", 1)], tests))
+    == ["a[db=0]", "b[browser=0]", "b[browser=1]", "a[db=1]"]
+}
+
+test "if switches cost the same and have the same first test, the one set up later comes first" {
+  declared = [two_variants("a", 1), two_variants("b", 1)]
+  expect case_order(Plan<Int>.new(declared, [needing("t", each(["a", "b"], ["b", "a"]))]))
+    == ["t[a=0, b=0]", "t[a=0, b=1]", "t[a=1, b=1]", "t[a=1, b=0]"]
+}
+
+test "a free fixture switches after the one above it, though its test is declared first" {
+  declared = [two_variants("db", 0), Fixture { ..two_variants("seed", 5), needs: ["db"] }]
+  plan = Plan<Int>.new(declared, [needing("a", ["db"]), needing("b", ["seed"])])
+  expect case_order(plan)[..4] == ["a[db=0]", "b[db=0, seed=0]", "b[db=0, seed=1]", "a[db=1]"]
+}
+
 fn spoiling(name: Str, spoils: [Text]) -> Test { Test { name, needs: spoils, spoils } }
 
 test "a case that spoils the costliest fixture is the last on each of its variants" {
