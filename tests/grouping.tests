@@ -174,6 +174,18 @@ test "a free fixture's spoil weighs as much as a switch of the one above it" {
   expect case_order(Plan<Int>.new(declared, tests)) == ["list[seed=0]", "list[seed=1]", "wipe"]
 }
 
+test "the spoils of free fixtures under the same one stay in the order declared" {
+  declared: List<Fixture<Int>> = [
+    Fixture { name: "db", cost: 0, scope: :shared },
+    Fixture { name: "cache", cost: 0, scope: :shared },
+    Fixture { name: "app", needs: ["db", "cache"], scope: :shared },
+  ]
+
+  (first, second) = each(("db", "cache"), ("cache", "db"))
+  tests = [spoiling("t", [first]), spoiling("u", [second]), spoiling("v", ["app"])]
+  expect case_order(Plan<Int>.new(declared, tests)) == ["v", "t", "u"]
+}
+
 fn shared_in_use(suite: Suite) -> List<Fixture<Int>> {
   suite.declared.filter(fixture => {
     fixture.scope is :shared
@@ -193,6 +205,65 @@ test "in any suite, the fixture that costs most to switch has each variant once"
   highest = switched.map(fixture => switch_cost(suite, fixture.name)).max() else return
   costliest = switched.filter(fixture => switch_cost(suite, fixture.name) == highest)
   expect costliest.any(fixture => setup_count(plan, fixture.name) == fixture.variants.size)
+}
+
+// Few costs make many ties. Some fixtures are free, and so tie with those above them.
+fn random_tied_suite(edit rng: random.Rng) -> Suite {
+  var suite = random_suite(edit rng)
+  for edit fixture in suite.declared {
+    fixture.cost = rng.below(2)
+    if fixture.scope is :shared { fixture.variants = [0, 1] }
+    if rng.below(2) == 0 { fixture.needs = [] }
+    suite.tests.insert(
+      rng.below(suite.tests.size + 1),
+      needing("on {fixture.name}", [fixture.name]),
+    )
+  }
+
+  suite
+}
+
+// `names` has fixtures in the order that they first change. Each has to come after those above it,
+// and before any other that's costlier, or costs the same and has a later `first_test`. The one
+// exception is that it has to wait for one above it, which then comes between them.
+fn check_order_of_changes(suite: Suite, names: [Text], first_test: fn(Str) -> Int) {
+  for at, name in names {
+    for between, earlier in names[..at] {
+      expect not suite.closure(name).has(earlier)
+      is_in_order = (switch_cost(suite, earlier), first_test(earlier))
+        <= (switch_cost(suite, name), first_test(name))
+      expect is_in_order or names[between..at].any(above => suite.closure(above).has(name))
+    }
+  }
+}
+
+test "in any suite, switches that tie come in the order of their first tests" (seed: u64) {
+  var rng = random.new(seed)
+  suite = random_tied_suite(edit rng)
+  var switched = Set<Text>()
+  for action in Plan<Int>.new(suite.declared, suite.tests).actions() {
+    :setup(fixture) = action else continue
+    if suite.fixture(fixture.name).scope is :shared and fixture.param(fixture.name) == 1 {
+      switched.add(fixture.name)
+    }
+  }
+
+  check_order_of_changes(suite, switched.keys(), name => {
+    suite.tests.find_where(declared => suite.closure(declared.name).has(name))
+      else panic("only a fixture that's used is set up")
+  })
+}
+
+test "in any suite, spoils that tie come in the order of their tests" (seed: u64) {
+  var rng = random.new(seed)
+  var suite = random_tied_suite(edit rng)
+  for edit fixture in suite.declared { fixture.variants = [] }
+  var names = shared_in_use(suite).map(fixture => fixture.name)
+  rng.shuffle(edit names)
+  suite.tests = names.map(name => spoiling("spoil {name}", [name]))
+  spoiled = case_order(Plan<Int>.new(suite.declared, suite.tests))
+    .map(case => suite.test_named(case).spoils[0])
+  check_order_of_changes(suite, spoiled, name => names.find(name) else panic("each is spoiled"))
 }
 
 test "a shared fixture is only set up again if it, or one under it, has switched" (seed: u64) {
