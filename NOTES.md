@@ -43,7 +43,7 @@ None.
 - A step that's waiting for its turn reserves nothing, so later steps may keep passing it. Of the steps that may go, the earliest in the plan is handed out. A step that's left out needs no turn.
 - A case that spoils a fixture has it alone, is the last on that setup, and begins only when the other cases on that setup are over. A case that's skipped before it has begun is over at once.
 - A spoiled fixture is replaced whatever the test's outcome, even if the test was skipped.
-- Limits and having a fixture alone change neither the dry run nor the cost. Grouping weighs a spoil like a switch of that fixture's variant, so a fixture may be spoiled and set up again for each variant of a costlier one. Where two fixtures weigh the same, the costlier is the one under the other, or else one that has several variants, or else the one whose first spoiling test is declared later.
+- Limits and having a fixture alone change neither the dry run nor the cost. Grouping weighs a spoil like a switch of that fixture's variant, so a fixture may be spoiled and set up again for each variant of a costlier one.
 - The teardown of a late fixture's last setup moves to the end of the plan, along with those of the setups under it. They come after the last case's other teardowns, in the reverse of the order of their setups. That's the last setup in the plan, even if a run leaves it out.
 - A late teardown stays where it is without the mark, with no refusal, if a fixture under it is set up again afterwards, or is spoiled by a case that comes after that place. It then takes no other teardown along, but a late fixture under it may still move.
 - In a run, a teardown that moved waits until every test has been reported or left out. For that wait, a test is left out as soon as it's skipped or canceled. After that it only waits for its own setup, for the setups and teardowns above it that are really performed, and for its turn.

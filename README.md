@@ -74,7 +74,14 @@ A fixture is `:per_test` unless you make it `:shared`, and costs 1 unless you sa
 | `plan.actions()` | Lists the steps in order, as for a dry run. |
 | `plan.cost()` | Adds up the costs of the setups. |
 
-Only one variant of a shared fixture is up at a time, so the order of the cases matters. The fixture that costs most to switch, counting the shared ones that depend on it, goes through its variants once. Within each of those, the same is done for the next costliest, starting from the variant that it already has. A spoil weighs as much as a switch of that fixture, so the cases that spoil the costliest one come after its other cases in each variant. Cases that tie stay in the order declared. That's repeatable, but may miss the cheapest order.
+Only one variant of a shared fixture is up at a time, so the order of the cases matters. The fixture that costs most to switch, counting the shared ones that depend on it, goes through its variants once. Within each of those, the same is done for the next costliest, starting from the variant that it already has. A spoil weighs as much as a switch of that fixture, so the cases that spoil the costliest one come after its other cases in each variant. That's repeatable, but may miss the cheapest order.
+
+Cases that need the same variants of the same shared fixtures, and spoil the same fixtures, stay in the order declared. Where two fixtures cost the same to switch, the first of these rules that applies says which is switched or spoiled first. **Only the third and fourth keep the order declared.**
+1. One that depends on the other goes first. So a fixture that costs 0 waits for any above it that's switched or spoiled, and for whatever goes before that one.
+2. One that's only spoiled goes before one with several variants.
+3. If both have several variants, it's the one whose first test is declared earlier. That's the first test that depends on it, directly or not.
+4. If both are only spoiled, it's the one whose first spoiling test is declared earlier.
+5. If that's the same test, it's the one that the test would have set up later if neither were up.
 
 A plan's size grows with the fixtures that each case depends on, directly or not, and with the parameters that each step lists. `max_cases` limits neither: 10,000 tests on a chain of 1,000 fixtures take about 1 GB. If the declarations aren't your own, plan them in `tasks.isolated` with a memory limit.
 

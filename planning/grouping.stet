@@ -13,7 +13,7 @@ type Batch { change: Change, cases: List<Case> }
 
 type Grouping {
   catalog: read Catalog,
-  switch_costs: List<SwitchCost>,
+  ranks: List<Rank>,  // One for each fixture.
   spoils: List<List<FixtureId>>,  // For each test, the spoils that add to the cost, by rank.
   current: List<Size>,  // The variant that each shared fixture had last, or will start with.
   ordered: List<Case> = [],
@@ -24,19 +24,17 @@ type Grouping {
 // that each needs, and the batches are ordered in the same way, one after another and cheapest
 // switch first. So the costliest fixture goes through its variants just once, and cheaper ones keep
 // their variants when it switches. A spoil counts as a switch that comes before that fixture's
-// others. Ties stay in the order given.
+// others. Cases that need the same changes stay in the order given.
 pub fn group(catalog: Catalog, take cases: List<Case>) -> List<Case> {
   // No case is lost, repeated or made up.
   claim every case: Case { result.count_of(case) == cases.count_of(case) }
 
   spec given = cases
-  costs = switch_costs(catalog)
+  ranks = rank_fixtures(catalog)
   var grouping = Grouping {
     catalog,
-    spoils: catalog.tests.map(
-      entry => lowest_spoils(entry, catalog).sorted_by(id => rank(id, costs))
-    ),
-    switch_costs: costs,
+    spoils: catalog.tests.map(entry => lowest_spoils(entry, catalog).sorted_by(id => ranks[id])),
+    ranks,
     current: List.filled(catalog.fixtures.size, Size(0)),
   }
 
@@ -98,31 +96,54 @@ fn Grouping.costliest_switch(self, case: Case) -> Pick? {
     @catalog.fixtures[pick.fixture].scope is :shared and pick.variant != @current[pick.fixture]
   })
 
-  switches.max_by(pick => rank(pick.fixture, @switch_costs))
+  switches.max_by(pick => @ranks[pick.fixture])
 }
 
 fn Grouping.weight(self, change: Change) -> (Rank, Int) {
   match change {
-    :spoil(fixture) => (rank(fixture, @switch_costs), -1)
-    :switch(pick) => (rank(pick.fixture, @switch_costs), pick.variant)
+    :spoil(fixture) => (@ranks[fixture], -1)
+    :switch(pick) => (@ranks[pick.fixture], pick.variant)
   }
 }
 
 // A higher rank is replaced less often. No two tie, and a fixture outranks those that depend on it.
-type Rank = (SwitchCost, Int)
+type Rank = Size
 
-fn rank(fixture: FixtureId, costs: [SwitchCost]) -> Rank { (costs[fixture], -fixture) }
+// Gives each rank in turn to the fixture that's cheapest to replace, of those that have no unranked
+// one above them. That only holds back a free fixture, since any other costs more than those.
+fn rank_fixtures(catalog: Catalog) -> List<Rank> {
+  costs = switch_costs(catalog)
+  firsts = tiebreaks(catalog)
+  var unranked_users = List.filled(catalog.fixtures.size, 0)
+  for fixture in catalog.fixtures {
+    for needed in fixture.needs { unranked_users[needed] += 1 }
+  }
 
-// What it costs to replace a fixture, and its tiebreak.
-type SwitchCost = (i128, Size)
+  keys = List.filled_by(catalog.fixtures.size, id => (costs[id], firsts[id], -id))
+  tops = List.filled_by(keys.size, id => FixtureId(id)).filter(id => unranked_users[id] == 0)
+  var ready = Heap.of(tops, (a, b) => keys[a] < keys[b])
+  var ranks = List.filled(keys.size, Rank(0))
+  for rank in 0..ranks.size {
+    id = ready.pop((a, b) => keys[a] < keys[b]) else panic("a catalog has no cycle")
+    ranks[id] = rank
+    for needed in catalog.fixtures[id].needs {
+      unranked_users[needed] -= 1
+      if unranked_users[needed] == 0 { ready.push(needed, (a, b) => keys[a] < keys[b]) }
+    }
+  }
+
+  ranks
+}
 
 // Of fixtures that cost the same, those that are only spoiled rank lowest, in the order of the
-// first tests to spoil them. That keeps those tests in the order declared.
-fn tiebreaks(catalog: Catalog) -> List<Size> {
-  var firsts = List.filled(catalog.fixtures.size, Size(catalog.tests.size))
+// first tests to spoil them. Those with several variants follow, in the order of the first tests to
+// use them. That keeps those tests in the order declared.
+fn tiebreaks(catalog: Catalog) -> List<Int> {
+  var firsts = List.filled(catalog.fixtures.size, 0)
   for index, entry in reverse catalog.tests {
-    for id in entry.spoils {
-      if catalog.fixtures[id].variant_count < 2 { firsts[id] = index }
+    for id in entry.spoils { firsts[id] = index }
+    for id in entry.uses {
+      if catalog.fixtures[id].variant_count > 1 { firsts[id] = catalog.tests.size + index }
     }
   }
 
@@ -145,8 +166,9 @@ fn lowest_spoils(entry: TestEntry, catalog: Catalog) -> List<FixtureId> {
 }
 
 // Switching a fixture also replaces the shared fixtures above it, so it costs as much as all of
-// those that some test uses. A fixture that's never switched or spoiled gets 0.
-fn switch_costs(catalog: Catalog) -> List<SwitchCost> {
+// those that some test uses. A fixture that's never switched or spoiled gets -1, so that it
+// holds back none under it.
+fn switch_costs(catalog: Catalog) -> List<i128> {
   var is_kept = List.filled(catalog.fixtures.size, false)
   var is_changed = catalog.fixtures.map(fixture => fixture.variant_count > 1)
   for entry in catalog.tests {
@@ -161,20 +183,11 @@ fn switch_costs(catalog: Catalog) -> List<SwitchCost> {
   }
 
   dependents = Dependencies.new(users)
-  var costs = List.filled(catalog.fixtures.size, (i128(0), Size(0)))
   var is_marked = List.filled(catalog.fixtures.size, false)
-  for id, tiebreak in reverse tiebreaks(catalog) {
-    if not is_kept[id] or not is_changed[id] { continue }
-    replaced = dependents.reachable([id], edit is_marked)
-    costs[id] = (replaced.sum(other => i128(catalog.fixtures[other].cost)), tiebreak)
-
-    // A fixture that costs nothing can tie with one above it, and mustn't lose that tie.
-    for other in replaced {
-      if costs[other] > costs[id] { costs[id] = costs[other] }
-    }
-  }
-
-  costs
+  List.filled_by(catalog.fixtures.size, id => {
+    if not is_kept[id] or not is_changed[id] { return -1 }
+    dependents.reachable([id], edit is_marked).sum(other => i128(catalog.fixtures[other].cost))
+  })
 }
 
 // How many times a case is in the order or in a batch.

@@ -266,6 +266,20 @@ test "in any suite, spoils that tie come in the order of their tests" (seed: u64
   check_order_of_changes(suite, spoiled, name => names.find(name) else panic("each is spoiled"))
 }
 
+test "cases with the same shared variants and spoils stay in the order declared" (seed: u64) {
+  var rng = random.new(seed)
+  suite = random_contested_suite(edit rng)
+  var latest = Map<Text, Int>()
+  for action in Plan<Int>.new(suite.declared, suite.tests).actions() {
+    :test(case) = action else continue
+    at = try suite.tests.find_where(declared => declared.name == case.name)
+    choices = case.choices.filter(choice => suite.fixture(choice.fixture).scope is :shared)
+    kind = "{choices} {Set.of(suite.tests[at].spoils).keys().sorted()}"
+    if latest.get(kind) is some(before) { expect before <= at }
+    latest[kind] = at
+  }
+}
+
 test "a shared fixture is only set up again if it, or one under it, has switched" (seed: u64) {
   var rng = random.new(seed)
   suite = random_suite(edit rng)
