@@ -76,6 +76,8 @@ A fixture is `:per_test` unless you make it `:shared`, and costs 1 unless you sa
 
 Only one variant of a shared fixture is up at a time, so the order of the cases matters. The fixture that costs most to switch, counting the shared ones that depend on it, goes through its variants once. Within each of those, the same is done for the next costliest, starting from the variant that it already has. A spoil weighs as much as a switch of that fixture, so the cases that spoil the costliest one come after its other cases in each variant. That's repeatable, but may miss the cheapest order.
 
+**Grouping can cost more than the order declared.** Say `seed` costs 50 and needs `db`. Test `drop` needs and spoils `db`, `list` needs `seed`, and `wipe` needs `seed` and spoils `db`. In that order they would cost 52, but the plan runs `list` first, and costs 102.
+
 Cases that need the same variants of the same shared fixtures, and spoil the same fixtures, stay in the order declared. Where two fixtures cost the same to switch, the first of these rules that applies says which is switched or spoiled first. **Only the third and fourth keep the order declared.**
 1. One that depends on the other goes first. So a fixture that costs 0 waits for any above it that's switched or spoiled, and for whatever goes before that one.
 2. One that's only spoiled goes before one with several variants.
@@ -97,6 +99,7 @@ A plan's size grows with the fixtures that each case depends on, directly or not
 
 - **Keep going until `:finished`,** even after `cancel`, since that's how the teardowns reach you. Report a step that you interrupted as failed. If a step may panic, perform it in `tasks.isolated`, so that you can still report it.
 - **To run steps at the same time,** take several before you report them. On `:wait`, ask again after the next report. Tests that are out together may share a fixture, unless they're declared to take turns. tests/workers.tests shows a pool of tasks.
+- **Each summary lists every case,** so asking for one after each test is slow: about a minute for 20,000 cases. To show progress, count the tests that you report.
 - **Values are shared and read-only,** and needn't be copyable. They can't hold anything that has a cleanup, such as an open file or a connection. Keep that, or any resource that steps change or use up, in a table of your own, and make its key the value.
 - **Report each step to the run that it came from.** Two runs of one plan can't tell each other's steps apart, so a mix-up can give a wrong summary, or a teardown while a test is still running.
 
@@ -153,7 +156,7 @@ The dry run is: set up `cloud`, `a`, set up `cache`, `b`, tear down `cache`, tea
 
 - **The teardown moves to the end of the plan.** Those that move come in the reverse of the order of their setups. The setups, the order of the cases and the cost don't change.
 - **In a run, it waits until every test has been reported or left out,** however many steps you take. After that it only waits for work that really uses its fixture, and for its turn on those under it. It never waits on account of a step that's left out.
-- **Only the last setup's teardown moves,** if the fixture is set up several times, for variants or after a spoil.
+- **Only the last setup's teardown moves,** if the fixture is set up several times, for variants or after a spoil. That's the last in the plan, even if a failure leaves it out.
 - **The fixtures under a late one stay up for its teardown,** so theirs move too, even if they aren't marked.
 - **It never moves past a case that spoils a fixture under it,** directly or not. It then stays where it is without the mark. If it would follow that case even unmarked, it moves as usual.
 - **It can't move if a fixture under it is set up again afterwards,** in another variant or after a spoil, since only one setup of a fixture is up at a time. It then stays where it is without the mark, ahead of some tests. `plan.actions()` shows that.

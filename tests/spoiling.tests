@@ -39,6 +39,14 @@ test "a test that spoils a fixture comes after those that only use it" {
   expect Plan<Int>.new(seeded, tests).cost() == cost
 }
 
+test "README.md's suite costs more grouped than in the order declared" {
+  declared = [Fixture { ..seeded[0], cost: 1 }, Fixture { ..seeded[1], cost: 50 }]
+  drop = Test { name: "drop", needs: ["db"], spoils: ["db"] }
+  rest = [reader("list"), spoiler("wipe", "db")]
+  expect Plan<Int>.new(declared, [drop]).cost() + Plan<Int>.new(declared, rest).cost() == 52
+  expect Plan<Int>.new(declared, [drop, rest[0], rest[1]]).cost() == 102
+}
+
 test "a spoiling case waits for all the others on its setup" {
   (first, second) = each(("test list", "test search"), ("test search", "test list"))
   _ = play(seeded, [spoiler("wipe", "db"), reader("list"), reader("search")], caller => {
