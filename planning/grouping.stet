@@ -76,6 +76,10 @@ fn Grouping.place(edit self, take cases: List<Case>, after: Change?) {
 
   batches.sort_by(batch => @weight(batch.change))
   batches.reverse()
+  prove every case: Case {
+    count_in(batches, case) == all_waiting.sum(held => held.count_of(case))
+  }
+
   @batches.append(batches)
 }
 
