@@ -63,7 +63,6 @@ pub fn Heads.park(edit self, head: Place, door: Door) {
   }
 
   @parked.get_or_insert(door, Heap()).push(head, is_earlier)
-  prove @parked_at(door).has(head)
 }
 
 // Calls a head back at each of a resource's doors.

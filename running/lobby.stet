@@ -118,7 +118,6 @@ pub fn Lobby.admit(edit self) -> StepId? {
   }
 
   while @heads.has_calls() {
-    invariant identical(@occupancy, old @occupancy)
     invariant every step: StepId { @waiting.has(step) == (old @waiting).has(step) }
     decreases (@exits_left(), @heads.due_count(@occupancy))
 

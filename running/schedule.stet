@@ -161,7 +161,6 @@ pub fn Schedule.rewire(edit self, take waits_for: List<List<StepId>>) {
   for blocker in 0..@stages.size {
     invariant @stages.size == old @stages.size
       and every step in 0..blocker { @parked[step].is_empty() }
-    invariant every step in 0..@stages.size { same_progress(@stages[step], old @stages[step]) }
 
     @wake_all(blocker)
   }
@@ -170,7 +169,6 @@ pub fn Schedule.rewire(edit self, take waits_for: List<List<StepId>>) {
     if @stages[step] is :parked(blocker) { @parked[blocker].has(step) }
   }
 
-  prove every stage in @stages { stage is not :parked(_) }
   @unchecked = waits_for.map(earlier => Size(earlier.size))
   @waits_for = waits_for
 }

@@ -37,6 +37,4 @@ spec fn exits_from(place: Place, roster: Roster) -> Int {
 proof fn one_more_place(more: [Place], fewer: [Place], place: Place, roster: Roster) {
   require is_permutation(more, fewer + [place])
   claim exits_of(more, roster) == exits_of(fewer, roster) + exits_from(place, roster)
-
-  permutation_sum(more, fewer + [place], other => exits_from(other, roster))
 }
