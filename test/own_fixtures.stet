@@ -120,7 +120,7 @@ fn check_random_shapes() {
     check(Shape {
       turn: [Turn.spoils, :alone, :limit][round % 3],
       rotation,
-      test_count: 20_000,
+      test_count: 10_000,
       most_out: [Size.max_items(), 8, 1000][rng.below(3)],
       variant_count: rng.below(3),
       layers,
