@@ -1,4 +1,5 @@
-// A caller that holds a run to the rules in NOTES.md, going only by what the run hands out.
+// A caller that holds a run to the rules in NOTES.md and README.md, going only by what the run
+// hands out.
 
 import fixtures { Action, Inputs, Instance, Next, Outcome, Plan, Run }
 import ./suites { Suite, key }

@@ -1,5 +1,5 @@
 // A slow model of a run. It works out which step comes next from the declarations, the dry run and
-// the words of NOTES.md, by trying every step in turn.
+// the words of NOTES.md and README.md, by trying every step in turn.
 
 import fixtures { Action, Plan }
 import ./suites { Suite }
