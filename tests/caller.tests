@@ -1,4 +1,4 @@
-// A caller that takes every step that it can before it reports one.
+// Callers for the examples. They know a step by how it prints, as in "set up db[db=1]".
 
 import fixtures { Fixture, Next, Plan, Run, Test }
 
@@ -34,18 +34,41 @@ pub fn Caller.take_steps(edit self) -> Text {
   }
 }
 
-// These report a step that's out, and take the steps that follow. `skip` passes over that many
-// others with the same description.
-pub fn Caller.pass(edit self, step: Str) -> Text { @report(step, skip: 0, is_success: true) }
+// Takes one step at a time to the end of the run, and returns them. The first that's described as
+// `failing` fails.
+pub fn Caller.go_one_by_one(edit self, failing: Str = "") -> List<Text> {
+  var steps = List<Text>()
+  loop {
+    match @run.next() {
+      :wait => panic("a serial caller was told to wait")
+      :finished => return steps
+      next => {
+        step = describe(next)
+        @out.push(next)
+        @report(step, is_success: step != failing or steps.has(step))
+        steps.push(step)
+      }
+    }
+  }
+}
+
+// These report a step that's out, and take the steps that follow.
+pub fn Caller.pass(edit self, step: Str) -> Text {
+  @report(step, is_success: true)
+  @take_steps()
+}
 
 pub fn Caller.botch(edit self, step: Str, skip: Size = 0) -> Text {
-  @report(step, skip, is_success: false)
+  @report(step, is_success: false, skip)
+  @take_steps()
 }
 
 pub fn Caller.cancel(edit self) -> Text {
   @run.cancel()
   @take_steps()
 }
+
+pub fn Caller.is_success(self) -> Bool { @run.summary().is_success() }
 
 // The value that a test which is out was given for a fixture.
 pub fn Caller.input(self, test_name: Str, fixture: Str) -> Int? {
@@ -56,7 +79,9 @@ pub fn Caller.input(self, test_name: Str, fixture: Str) -> Int? {
   none
 }
 
-fn Caller.report(edit self, description: Str, skip: Size, is_success: Bool) -> Text {
+// Reports a step that's out, and asks for no other. `skip` passes over that many others with the
+// same description.
+pub fn Caller.report(edit self, description: Str, is_success: Bool, skip: Size = 0) {
   matches = List.filled_by(@out.size, at => at).filter(at => describe(@out[at]) == description)
   match @out.remove(matches.get(skip) else panic("{description} isn't out")) {
     :setup(step) if is_success => {
@@ -70,8 +95,6 @@ fn Caller.report(edit self, description: Str, skip: Size, is_success: Bool) -> T
     :teardown(step) => @run.teardown_failed(step, "botched")
     :wait | :finished => panic("only steps are out")
   }
-
-  @take_steps()
 }
 
 fn describe(next: Next<Int, Int>) -> Text {

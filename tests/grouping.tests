@@ -123,6 +123,15 @@ test "a free fixture switches after the one above it, though its test is declare
 
 fn spoiling(name: Str, spoils: [Text]) -> Test { Test { name, needs: spoils, spoils } }
 
+test "at the same cost, a spoil comes before a switch, though its test is declared later" {
+  db = Fixture<Int> { name: "db", variants: [1, 2], scope: :shared }
+  cache = Fixture<Int> { name: "cache", scope: :shared }
+  tests = [needing("a", ["db"]), spoiling("b", ["cache"])]
+  expect case_order(Plan<Int>.new([db, cache], tests)) == ["a[db=1]", "b", "a[db=2]"]
+  expect case_order(Plan<Int>.new([Fixture { ..db, cost: 0 }, cache], tests))
+    == ["a[db=1]", "a[db=2]", "b"]
+}
+
 test "a case that spoils the costliest fixture is the last on each of its variants" {
   tests = [spoiling("wipe", ["db"]), Test { name: "page", needs: ["db", "browser"] }]
   plan = Plan<Int>.new([two_variants("db", 50), two_variants("browser", 5)], tests)

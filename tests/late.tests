@@ -104,6 +104,16 @@ test "a late teardown stays ahead of a spoil that's further down" {
       + "test b, tear down account"
 }
 
+test "a late fixture under a teardown that stays put still moves" {
+  net = Fixture<Int> { name: "net", scope: :shared, late: true }
+  declared = [net, account, Fixture { ..cloud, needs: ["net", "account"], cost: 1 }]
+  var tests = needing([["cloud"], ["account"]])
+  tests[1].spoils = ["account"]
+  expect listing(Plan<Int>.new(declared, tests))
+    == "set up net, set up account, set up cloud, test a, tear down cloud, "
+      + "test b, tear down account, tear down net"
+}
+
 test "a late teardown moves if it would follow the spoil under it anyway" {
   var tests = needing([["cloud"], ["rig"]])
   tests[0].spoils = ["account"]
@@ -172,6 +182,38 @@ test "a late teardown waits for every test, but not for another teardown" {
   })
 
   expect summary == ["a passed", "b failed: botched", "tear down cloud: botched"]
+}
+
+test "an earlier variant's teardown isn't late, even if the last variant is left out" {
+  declared = [Fixture { ..cloud, variants: [1, 2], cost: 1 }, account]
+  _ = play(declared, needing([["cloud", "account"], []]), caller => {
+    expect caller.take_steps() == "set up cloud[cloud=1], set up account, test b, wait"
+    expect caller.pass("set up cloud[cloud=1]") == "wait"
+    expect caller.botch("set up account") == "tear down cloud[cloud=1], wait"
+    expect caller.pass("tear down cloud[cloud=1]") == "wait"
+    expect caller.pass("test b") == "finished"
+  })
+}
+
+test "late teardowns take turns on the fixture under them" {
+  base = Fixture<Int> { name: "base", scope: :shared, limit: 1 }
+  above = ["x", "y"].map(name => Fixture<Int> { name, needs: ["base"], scope: :shared, late: true })
+  _ = play([base] + above, needing([["x"], ["y"]]), caller => {
+    steps = [
+      "set up base",
+      "set up x",
+      "test a",
+      "set up y",
+      "test b",
+      "tear down y",
+      "tear down x",
+      "tear down base",
+    ]
+
+    expect caller.take_steps() == "{steps[0]}, wait"
+    for at in 1..steps.size { expect caller.pass(steps[at - 1]) == "{steps[at]}, wait" }
+    expect caller.pass("tear down base") == "finished"
+  })
 }
 
 test "a late teardown doesn't wait for the per-test teardown of a case that takes turns" {

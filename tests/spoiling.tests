@@ -75,6 +75,32 @@ test "a spoiled fixture is set up again even if the test and the teardown failed
   expect summary == ["wipe failed: botched", "drop passed", "tear down db: botched"]
 }
 
+test "a spoiled fixture is replaced even if the test was skipped" {
+  declared: List<Fixture<Int>> = [
+    Fixture { name: "db", cost: 50, scope: :shared },
+    Fixture { name: "rig", variants: [1, 2], cost: 100, scope: :shared },
+    Fixture { name: "key", scope: :shared },
+  ]
+
+  tests = [
+    Test { name: "read", needs: ["db", "rig"] },
+    Test { name: "wipe", needs: ["db", "rig", "key"], spoils: ["db"] },
+  ]
+
+  summary = play(declared, tests, caller => {
+    expect caller.go_one_by_one(failing: "set up key").filter(step => step.ends_with(" db"))
+      == ["set up db", "tear down db", "set up db", "tear down db"]
+  })
+
+  expect summary == [
+    "read[rig=1] passed",
+    "wipe[rig=1] skipped, as key failed",
+    "read[rig=2] passed",
+    "wipe[rig=2] skipped, as key failed",
+    "set up key: botched",
+  ]
+}
+
 test "a spoiled fixture isn't set up again after a cancellation" {
   summary = play(seeded, wipe_and_drop, caller => {
     expect caller.take_steps() == "set up db, wait"
