@@ -14,12 +14,13 @@ pub type Layout {
   pub readonly uses: List<List<StepId>> = [],
   // The steps that list this one in `uses`.
   pub readonly users: List<List<StepId>> = [],
-  // The steps that have to end before this one starts.
+  // The steps that have to end before this one starts, unless the run is closing. It then keeps
+  // only some of these waits, and running/closing.stet says which.
   pub readonly waits_for: List<List<StepId>> = [],
   // A setup's teardown, once that has been added.
   pub readonly teardowns: List<StepId?> = [],
-  // A join that a run holds until the tests are over. The teardowns after it wait for it.
-  pub readonly barrier: StepId? = none,
+  // Where the teardowns that moved to the end begin. A run defers them until the tests are over.
+  pub readonly first_moved: StepId? = none,
 }
   claim @uses.size == @kinds.size and @users.size == @kinds.size
   claim @waits_for.size == @kinds.size and @teardowns.size == @kinds.size
@@ -69,12 +70,9 @@ pub type Layout {
     }
   }
 
-  // The barrier comes after every case, and no teardown after it can get past it.
-  claim if @barrier is some(barrier) {
-    barrier < @kinds.size and @kinds[barrier] is :join and every step in barrier..@kinds.size {
-      @kinds[step] is not :case
-        and (if @kinds[step] is :teardown(_) { @waits_for[step].has(barrier) })
-    }
+  // The teardowns that moved come after every case.
+  claim if @first_moved is some(first) {
+    first <= @kinds.size and every step in first..@kinds.size { @kinds[step] is not :case }
   }
 
 pub fn Layout.new() -> Layout { Layout {} }
@@ -104,16 +102,16 @@ pub fn Layout.add_join(edit self, steps: [StepId]) -> StepId {
   step
 }
 
-// The barrier doesn't list the cases in `waits_for`. One that's left out keeps its place in the
-// order, and could hold the barrier up behind an unrelated teardown.
-pub fn Layout.add_barrier(edit self) {
-  require @barrier is none
+// The teardowns that are added from now on are those that moved. They don't list the cases in
+// `waits_for`, since one that's left out keeps its place, and could hold them up behind other work.
+pub fn Layout.begin_moved_teardowns(edit self) {
+  require @first_moved is none
 
-  @barrier = @add_join([])
+  @first_moved = @kinds.size
 }
 
 pub fn Layout.add_case(edit self, uses: [StepId]) -> StepId {
-  require uses.all(setup => @is_up(setup)), @includes_indirect_uses(uses), @barrier is none
+  require uses.all(setup => @is_up(setup)), @includes_indirect_uses(uses), @first_moved is none
 
   step = @kinds.size
   add_user(edit @users, uses)
@@ -131,7 +129,6 @@ pub fn Layout.add_teardown(edit self, setup: StepId) -> StepId {
   step = @kinds.size
   uses = @uses[setup]
   @waits_for.push(uses + [setup] + @users[setup])
-  if @barrier is some(barrier) { @waits_for[step].push(barrier) }
   add_user(edit @users, uses)
   @kinds.push(:teardown(setup))
   @uses.push(uses)
@@ -139,6 +136,9 @@ pub fn Layout.add_teardown(edit self, setup: StepId) -> StepId {
   @teardowns[setup] = step
   step
 }
+
+// How many steps come before the teardowns that moved. That's all of them if none did.
+pub fn Layout.unmoved_count(self) -> Size { @first_moved else @kinds.size }
 
 // Whether every setup has its teardown.
 pub fn Layout.is_complete(self) -> Bool {

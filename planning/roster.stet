@@ -91,7 +91,9 @@ pub fn Roster.is_sound(self) -> Bool {
 // Whether each user's steps are laid out in the way that a run relies on.
 pub fn Roster.fits(self, layout: Layout) -> Bool {
   claim if result {
-    has_turns_in(self, layout.waits_for) and has_cases_in(self, layout)
+    has_turns_in(self, layout.waits_for)
+      and has_cases_in(self, layout)
+      and has_no_turn_across(self, layout.unmoved_count())
   }
 
   every id, user in @users {
@@ -105,6 +107,7 @@ pub fn Roster.fits(self, layout: Layout) -> Bool {
       and (user.first == user.last or layout.kinds[user.first] is :join)
       and (every step in user.first..=user.last { user.is_served_by(step, layout) })
       and user.is_self_contained(layout)
+      and not (user.first < layout.unmoved_count() <= user.last)
   }
 }
 
@@ -164,6 +167,11 @@ pub spec fn User.encloses(self, step: StepId, waits_for: [List<StepId>]) -> Bool
     and (step == @last or waits_for[@last].has(step))
     and (any earlier in waits_for[step] { earlier >= @first })
     and every earlier in waits_for[step] { earlier >= @first or waits_for[@first].has(earlier) }
+}
+
+// Whether each user's steps are either all before this one, or all from it on.
+pub spec fn has_no_turn_across(roster: Roster, step: StepId) -> Bool {
+  every user in roster.users { user.last < step or user.first >= step }
 }
 
 // Whether each step only waits for what it did before, or for the step that begins its user's turn.

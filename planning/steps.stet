@@ -44,7 +44,7 @@ pub fn lay_out(catalog: Catalog, cases: [Case]) -> Steps {
     }
   }
 
-  if is_moved.has(true) { builder.add_barrier() }
+  if is_moved.has(true) { builder.begin_moved_teardowns() }
   for id in reverse 0..is_moved.size {
     if is_moved[id] { builder.add_teardown(id) }
   }
@@ -117,10 +117,7 @@ fn Builder.add_join(edit self, steps: [StepId]) -> StepId {
   join
 }
 
-fn Builder.add_barrier(edit self) {
-  @steps.layout.add_barrier()
-  @steps.subjects.push(no_subject)
-}
+fn Builder.begin_moved_teardowns(edit self) { @steps.layout.begin_moved_teardowns() }
 
 fn Builder.add_setup(edit self, id: LifetimeId, after: StepId?) {
   require id == @setups.size

@@ -1,4 +1,8 @@
-// Works out what the steps wait for once the tests are over.
+// What the steps wait for once a run is closing.
+//
+// Only a run in which some teardown moved to the end ever closes, and it does so as soon as no test
+// is out or still to run. Until then the schedule has the layout's waits, and defers the teardowns
+// that moved. `Dispatcher.close` ends both at once.
 //
 // Only teardowns are performed from then on. The other steps that are still to come will be left
 // out, so they stop waiting, and can't hold a teardown up behind work that doesn't use its fixture.

@@ -4,13 +4,14 @@
 part proofs/dispatcher
 
 import ../planning/layout { StepId }
-import ../planning/roster { Roster, UserId, adds_no_wait, has_turns_in }
+import ../planning/roster { Roster, UserId, adds_no_wait, has_no_turn_across, has_turns_in }
 import ./lobby { Lobby }
 import ./occupancy { Presence, earliest_has_room }
 import ./schedule { Schedule, only_looks_back, same_progress }
 
 pub type Dispatcher { pub readonly schedule: Schedule, pub readonly lobby: Lobby }
   claim has_turns_in(@roster(), @schedule.waits_for)
+  claim has_no_turn_across(@roster(), @schedule.first_deferred)
   claim every step in @lobby.waiting {
     step < @schedule.stages.size and @schedule.stages[step] is :started
   }
@@ -24,15 +25,16 @@ pub type Dispatcher { pub readonly schedule: Schedule, pub readonly lobby: Lobby
   }
 
   claim every method { identical(@roster(), (old self).roster()) }
-  claim every method except [rewire] { @schedule.waits_for == old @schedule.waits_for }
+  claim every method except [close] { @has_same_waits(old self) }
 
-pub fn Dispatcher.new(take waits_for: List<List<StepId>>, take roster: Roster) -> Dispatcher {
-  proved require only_looks_back(waits_for), roster.is_sound(), has_turns_in(roster, waits_for)
-  claim result.schedule.waits_for == old waits_for and identical(result.roster(), old roster)
-  claim every stage in result.schedule.stages { stage is :queued }
+pub fn Dispatcher.new(take schedule: Schedule, take roster: Roster) -> Dispatcher {
+  proved require roster.is_sound(), has_turns_in(roster, schedule.waits_for)
+  proved require has_no_turn_across(roster, schedule.first_deferred)
+  proved require every stage in schedule.stages { stage is :queued | :deferred }
+  claim identical(result.schedule, old schedule) and identical(result.roster(), old roster)
   claim every presence in result.presences() { presence is :expected }
 
-  Dispatcher { schedule: Schedule.new(waits_for), lobby: Lobby.new(roster) }
+  Dispatcher { schedule, lobby: Lobby.new(roster) }
 }
 
 // Starts the earliest step that's ready, whether or not it has its turn.
@@ -71,23 +73,14 @@ pub fn Dispatcher.admit(edit self) -> StepId? {
     any step in 0..@schedule.stages.size { @is_active(step) }
   }
 
-  // Nor can they wait for a later step that's no user's, such as a barrier.
-  claim every count in 0..@schedule.stages.size {
-    if result is none and @is_quiet_before(count) {
-      every step in 0..count { @has_ended(step) }
-    }
+  // With no step active, only the deferred ones are left.
+  claim if result is none and @has_none_active() {
+    every step in 0..@schedule.first_deferred { @has_ended(step) }
   }
 
   proof turns_end_in_order(self)
   step = @lobby.admit()
-  prove every count in 0..=@schedule.stages.size {
-    if step is none and @is_quiet_before(count) {
-      every earlier in 0..count { @has_ended(earlier) }
-    }
-  } by {
-    idle_means_ended(self, count)
-  }
-
+  proof if step is none and @has_none_active() { idle_means_ended(self, @schedule.first_deferred) }
   step
 }
 
@@ -118,12 +111,14 @@ pub fn Dispatcher.end(edit self, step: StepId) {
   if @lobby.occupancy.roster.users[id].last == step { @lobby.leave(id) }
 }
 
-// Has the steps wait for less.
-pub fn Dispatcher.rewire(edit self, take waits_for: List<List<StepId>>) {
+// Has the steps wait for less, and lets the deferred ones start.
+pub fn Dispatcher.close(edit self, take waits_for: List<List<StepId>>) {
   proved require only_looks_back(waits_for), has_turns_in(@roster(), waits_for)
   proved require adds_no_wait(waits_for, @schedule.waits_for, @roster())
   claim never panics
-  claim @schedule.waits_for == old waits_for and identical(@lobby, old @lobby)
+  claim terminates
+  claim @schedule.waits_for == old waits_for and not @schedule.has_deferred()
+  claim identical(@lobby, old @lobby)
   claim every step in 0..@schedule.stages.size {
     same_progress(@schedule.stages[step], old @schedule.stages[step])
   }
@@ -139,6 +134,7 @@ pub fn Dispatcher.rewire(edit self, take waits_for: List<List<StepId>>) {
   }
 
   @schedule.rewire(waits_for)
+  @schedule.resume()
 }
 
 // If the step is held, it goes back to the schedule and is started again.
@@ -173,7 +169,7 @@ pub spec fn Dispatcher.presences(self) -> [Presence] { @lobby.occupancy.presence
 
 // Whether the step is waiting, for other steps or for its turn.
 pub spec fn Dispatcher.is_to_come(self, step: StepId) -> Bool {
-  @schedule.stages.get(step) is some(:queued | :parked(_)) or @lobby.waiting.has(step)
+  @schedule.stages.get(step) is some(:deferred | :queued | :parked(_)) or @lobby.waiting.has(step)
 }
 
 // Whether the step has started, and isn't held.
@@ -181,20 +177,22 @@ pub spec fn Dispatcher.is_active(self, step: StepId) -> Bool {
   @schedule.stages.get(step) is some(:started) and not @lobby.waiting.has(step)
 }
 
-// Whether no user's step is active, and nor is any of the first `count` steps.
-pub spec fn Dispatcher.is_quiet_before(self, count: Int) -> Bool {
-  every step in 0..@schedule.stages.size {
-    if @is_active(step) { step >= count and not @roster().by_step.has(step) }
-  }
+pub spec fn Dispatcher.has_none_active(self) -> Bool {
+  every step in 0..@schedule.stages.size { not @is_active(step) }
 }
 
 pub spec fn Dispatcher.has_ended(self, step: StepId) -> Bool {
   @schedule.stages.get(step) is some(:ended)
 }
 
+pub spec fn Dispatcher.has_same_waits(self, before: Dispatcher) -> Bool {
+  @schedule.waits_for == before.schedule.waits_for
+    and @schedule.first_deferred == before.schedule.first_deferred
+}
+
 pub spec fn Dispatcher.has_only_recalled(self, before: Dispatcher) -> Bool {
   identical(@roster(), before.roster())
-    and @schedule.waits_for == before.schedule.waits_for
+    and @has_same_waits(before)
     and every step in 0..@schedule.stages.size {
       @is_active(step) == before.is_active(step)
         and @has_ended(step) == before.has_ended(step)

@@ -2,17 +2,19 @@
 // ended. It knows nothing about what they do.
 //
 // Steps that may be ready are kept in a queue. One that turns out not to be is parked on a step
-// that it's waiting for, and goes back in the queue when that ends.
+// that it's waiting for, and goes back in the queue when that ends. The last steps may be
+// deferred, and those stay out of the queue until `resume` is called.
 
 import ../planning/layout { StepId }
 
-pub type Stage = queued | parked(StepId) | started | ended
+pub type Stage = deferred | queued | parked(StepId) | started | ended
 
 // Each list has an item for each step.
 pub type Schedule {
   pub readonly waits_for: List<List<StepId>>,
   pub readonly stages: List<Stage>,
   pub readonly started_count: Size,
+  pub readonly first_deferred: StepId,  // The number of steps, if none is deferred.
   // How much of the step's `waits_for`, from the front, isn't yet known to have ended.
   unchecked: List<Size>,
   // The steps that are parked on this one.
@@ -26,6 +28,9 @@ pub type Schedule {
   claim every step in 0..@stages.size {
     has_ended_from(@unchecked[step], @waits_for[step], @stages)
   }
+
+  claim @first_deferred <= @stages.size
+    and every step in 0..@stages.size { (@stages[step] is :deferred) == (step >= @first_deferred) }
 
   // Nothing starts early.
   claim every step in 0..@stages.size {
@@ -43,21 +48,24 @@ pub type Schedule {
     }
   }
 
-pub fn Schedule.new(take waits_for: List<List<StepId>>) -> Schedule {
-  proved require only_looks_back(waits_for)
-  claim result.waits_for == old waits_for
-  claim every stage in result.stages { stage is :queued }
+pub fn Schedule.new(take waits_for: List<List<StepId>>, first_deferred: StepId) -> Schedule {
+  proved require only_looks_back(waits_for), first_deferred <= waits_for.size
+  claim result.waits_for == old waits_for and result.first_deferred == first_deferred
+  claim every stage in result.stages { stage is :queued | :deferred }
 
   size = waits_for.size
   Schedule {
-    stages: List.filled(size, Stage.queued),
+    stages: List.filled_by(size, step => if step < first_deferred { :queued } else { :deferred }),
     started_count: 0,
+    first_deferred,
     unchecked: waits_for.map(earlier => Size(earlier.size)),
     parked: List.filled(size, List<StepId>()),
-    queue: Heap.of(List.filled_by(size, step => StepId(step)), is_earlier),
+    queue: Heap.of(List.filled_by(first_deferred, step => StepId(step)), is_earlier),
     waits_for,
   }
 }
+
+pub fn Schedule.has_deferred(self) -> Bool { @first_deferred < @stages.size }
 
 // Starts the earliest step that's ready, if there is one.
 pub fn Schedule.start_next(edit self) -> StepId? {
@@ -74,7 +82,7 @@ pub fn Schedule.start_next(edit self) -> StepId? {
   // No step is held back without a reason, and a schedule is never stuck.
   claim if result is none { @has_none_ready() }
   claim if result is none and @started_count == 0 {
-    every stage in @stages { stage is :ended }
+    every step in 0..@first_deferred { @stages[step] is :ended }
   }
 
   while not @queue.is_empty() {
@@ -83,7 +91,7 @@ pub fn Schedule.start_next(edit self) -> StepId? {
     if @examine_first() is some(step) { return step }
   }
 
-  proof if @started_count == 0 { idle_means_ended(self, @stages.size) }
+  proof if @started_count == 0 { idle_means_ended(self, @first_deferred) }
   none
 }
 
@@ -173,6 +181,22 @@ pub fn Schedule.rewire(edit self, take waits_for: List<List<StepId>>) {
   @waits_for = waits_for
 }
 
+// Puts the deferred steps in the queue.
+pub fn Schedule.resume(edit self) {
+  claim never panics
+  claim terminates
+  claim @waits_for == old @waits_for and not @has_deferred()
+  claim every step in 0..@stages.size { same_progress(@stages[step], old @stages[step]) }
+
+  while @has_deferred() {
+    decreases @stages.size - @first_deferred
+
+    @stages[@first_deferred] = :queued
+    @queue.push(@first_deferred, is_earlier)
+    @first_deferred += 1
+  }
+}
+
 fn Schedule.wake_all(edit self, blocker: StepId) {
   require blocker < @stages.size
   claim @waits_for == old @waits_for and @parked[blocker].is_empty()
@@ -204,10 +228,12 @@ fn Schedule.wake_one(edit self, blocker: StepId) {
 
 fn is_earlier(a: StepId, b: StepId) -> Bool { a < b }
 
-pub spec fn Schedule.is_waiting(self, step: Int) -> Bool { @stages[step] is :queued | :parked(_) }
+pub spec fn Schedule.is_waiting(self, step: Int) -> Bool {
+  @stages[step] is :deferred | :queued | :parked(_)
+}
 
 pub spec fn Schedule.has_none_ready(self) -> Bool {
-  every step in 0..@stages.size {
+  every step in 0..@first_deferred {
     if @is_waiting(step) {
       any earlier in @waits_for[step] { @stages[earlier] is not :ended }
     }
@@ -241,7 +267,9 @@ spec fn lists_exactly(steps: [StepId], stage: Stage, stages: [Stage]) -> Bool {
 
 // The first step that hadn't ended would have to be parked on an earlier one.
 proof fn idle_means_ended(schedule: Schedule, count: Int) {
-  require schedule.queue.size == 0, schedule.started_count == 0, 0 <= count <= schedule.stages.size
+  require schedule.queue.size == 0,
+    schedule.started_count == 0,
+    0 <= count <= schedule.first_deferred
   claim every step in 0..count { schedule.stages[step] is :ended }
 
   if count > 0 { idle_means_ended(schedule, count - 1) }

@@ -1,5 +1,5 @@
 test "a step waits for all of its earlier steps, while later ones go ahead" {
-  var schedule = Schedule.new([[], [], [0, 1], []])
+  var schedule = Schedule.new([[], [], [0, 1], []], first_deferred: 4)
   expect schedule.start_next() == 0 and schedule.start_next() == 1
   expect schedule.start_next() == 3 and schedule.start_next() is none
 
@@ -17,7 +17,8 @@ test "the step that starts is always the earliest that's ready" (edges: [u8; 8],
       .filter(earlier => (edges[step] >> earlier) & 1 == 1)
   })
 
-  var schedule = Schedule.new(waits_for), started = List<StepId>(), ended = List<StepId>()
+  var schedule = Schedule.new(waits_for, first_deferred: 8)
+  var started = List<StepId>(), ended = List<StepId>()
   for move in moves {
     if move is some(pick) and not started.is_empty() {
       step = started.remove(Int(pick) % started.size)
@@ -39,11 +40,21 @@ test "the step that starts is always the earliest that's ready" (edges: [u8; 8],
 }
 
 test "a step that no longer waits for the one it's parked on is started" {
-  var schedule = Schedule.new([[], [0], [0, 1]])
+  var schedule = Schedule.new([[], [0], [0, 1]], first_deferred: 3)
   expect schedule.start_next() == 0 and schedule.start_next() is none
 
   schedule.rewire([[], [], [1]])
   expect schedule.start_next() == 1 and schedule.start_next() is none
   schedule.end(1)
   expect schedule.start_next() == 2
+}
+
+test "a deferred step only starts once it's resumed, and still waits for its earlier steps" {
+  var schedule = Schedule.new([[], [0], []], first_deferred: 1)
+  expect schedule.start_next() == 0 and schedule.start_next() is none
+
+  schedule.resume()
+  expect schedule.start_next() == 2 and schedule.start_next() is none
+  schedule.end(0)
+  expect schedule.start_next() == 1
 }

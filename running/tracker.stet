@@ -3,8 +3,8 @@
 // Every step goes through the schedule, even one that's skipped. So a teardown can't be lost or
 // come early, whatever fails or is canceled.
 //
-// The layout's barrier starts like any other step, but only ends once no case is pending or
-// running. The run is then closing, and a step that's left out no longer waits for others.
+// The teardowns that moved are deferred until the tests are over. closing.stet says what changes
+// then.
 
 part proofs/tracker
 
@@ -12,6 +12,7 @@ import ../planning/layout { Layout, StepId }
 import ../planning/roster { Roster, UserId, has_cases_in, has_turns_in }
 import ./closing { closing_waits, guards_teardowns }
 import ./dispatcher { Dispatcher, first_ends_first }
+import ./schedule { Schedule }
 
 pub type Status =
   | pending
@@ -30,21 +31,17 @@ pub type Tracker {
   pub readonly is_canceled: Bool,
   dispatcher: Dispatcher,
   settled_count: Size,  // How many steps, from the first, are known not to be open cases.
-  is_closing: Bool,     // Whether the barrier has been lifted.
 }
   claim @statuses.size == @layout.kinds.size
   claim guards_teardowns(@dispatcher.schedule.waits_for, @layout)
-  claim @is_closing or @dispatcher.schedule.waits_for == @layout.waits_for
   claim @layout.is_complete() and has_cases_in(@dispatcher.roster(), @layout)
   claim every step in 0..@statuses.size { @agrees_with_schedule(step) }
 
-  claim if @layout.barrier is some(barrier) { not @dispatcher.roster().by_step.has(barrier) }
   claim @settled_count <= @statuses.size
     and every step in 0..@settled_count { not @is_open_case(step) }
-  claim if @layout.barrier is some(barrier) and @dispatcher.has_ended(barrier) { @is_closing }
-  claim if @is_closing {
-    @layout.barrier is some(barrier) and @settled_count >= barrier and not @is_at_barrier()
-  }
+
+  // A run keeps to its layout, with the moved teardowns deferred, until it's closing.
+  claim @keeps_to_layout() or @is_closing()
 
   // A step is only performed if all the setups that it uses succeeded, and a join never is.
   claim every step in 0..@statuses.size {
@@ -70,14 +67,9 @@ pub type Tracker {
     }
   }
 
-  // Once a teardown behind the barrier has begun, no test is out or still to run.
-  claim every step in 0..@statuses.size {
-    if @layout.barrier is some(barrier)
-        and step > barrier
-        and @layout.kinds[step] is :teardown(_)
-        and @was_handed_out(step) {
-      every other in 0..@statuses.size { not @is_open_case(other) }
-    }
+  // Once a teardown that moved has begun, no test is out or still to run.
+  claim every step in @layout.unmoved_count()..@statuses.size {
+    if @was_handed_out(step) { @are_tests_over() }
   }
 
   // A case is only skipped for a setup of its own that failed, or for a cancellation.
@@ -122,16 +114,14 @@ pub type Tracker {
 
 pub fn Tracker.new(take layout: Layout, take roster: Roster) -> Tracker {
   require layout.is_complete(), roster.is_sound(), roster.fits(layout)
-  require if layout.barrier is some(barrier) { not roster.by_step.has(barrier) }
   claim identical(result.layout, old layout) and not result.is_canceled
   claim every status in result.statuses { status is :pending }
 
   Tracker {
     statuses: List.filled(layout.kinds.size, Status.pending),
     is_canceled: false,
-    dispatcher: Dispatcher.new(layout.waits_for, roster),
+    dispatcher: Dispatcher.new(Schedule.new(layout.waits_for, layout.unmoved_count()), roster),
     settled_count: 0,
-    is_closing: false,
     layout,
   }
 }
@@ -169,10 +159,10 @@ pub fn Tracker.next(edit self) -> Turn {
     }
   }
 
-  @lift_barrier()
+  @close_if_due()
   loop {
     decreases @work_left()
-    invariant @is_closing or @layout.barrier is none or @has_open_case()
+    invariant not @is_due_to_close()
     invariant every step in 0..@statuses.size {
       @statuses[step] == old @statuses[step]
         or (old @statuses[step] is :pending and @statuses[step] is :unneeded)
@@ -182,51 +172,44 @@ pub fn Tracker.next(edit self) -> Turn {
   }
 }
 
-// Lets the barrier end if the tests are over, and has the steps that are left out stop waiting.
-fn Tracker.lift_barrier(edit self) {
+fn Tracker.close_if_due(edit self) {
   claim terminates
   claim never panics
   claim identical(@layout, old @layout) and @is_canceled == old @is_canceled
-  claim every step in 0..@statuses.size {
-    @statuses[step] == old @statuses[step]
-      or (old @statuses[step] is :pending and @statuses[step] is :unneeded)
+  claim @statuses == old @statuses
+
+  // Nothing but a test keeps the moved teardowns deferred.
+  claim @dispatcher.schedule.has_deferred()
+    == (@layout.unmoved_count() < @statuses.size and not @are_tests_over())
+
+  if not @dispatcher.schedule.has_deferred() { return }
+  @settled_count = first_open_case(@settled_count, @layout, @statuses)
+  if @settled_count == @statuses.size {
+    @dispatcher.close(closing_waits(@layout, @dispatcher.lobby.occupancy.roster))
+  }
+}
+
+// Finds the first case from `start` on that's out or still to run, or else the end of the steps.
+fn first_open_case(start: StepId, layout: Layout, statuses: [Status]) -> StepId {
+  for step in start..statuses.size {
+    if layout.kinds[step] is :case and statuses[step] is :pending | :running { return step }
   }
 
-  // Nothing but a test holds it up.
-  claim @is_closing == (@layout.barrier is not none and not @has_open_case())
-
-  barrier = @layout.barrier else return
-  if @is_closing { return }
-  while @settled_count < barrier {
-    decreases barrier - @settled_count
-
-    if @layout.kinds[@settled_count] is :case and @statuses[@settled_count] is :pending | :running {
-      return
-    }
-
-    @settled_count += 1
-  }
-
-  @is_closing = true
-  @dispatcher.rewire(closing_waits(@layout, @dispatcher.lobby.occupancy.roster))
-  if @dispatcher.schedule.stages[barrier] is :started {
-    @statuses[barrier] = :unneeded
-    @dispatcher.end(barrier)
-  }
+  statuses.size
 }
 
 // Takes one step from the schedule, or else from the lobby. Returns none if it held or skipped that
 // step. The schedule comes first, since a step that's skipped there may end a turn.
 fn Tracker.advance(edit self) -> Turn? {
+  proved require not @is_due_to_close()
   claim terminates
   claim never panics
   claim identical(@layout, old @layout) and @is_canceled == old @is_canceled
-  claim @is_closing == old @is_closing
+  claim @dispatcher.has_same_waits(old @dispatcher)
   claim match result {
     some(:perform(step)) =>
       step < @statuses.size and old @statuses[step] is :pending and @statuses[step] is :running
-    some(:wait) => (any status in @statuses { status is :running })
-      or (@is_at_barrier() and every step in 0..@statuses.size { not @is_open_case(step) })
+    some(:wait) => any status in @statuses { status is :running }
     some(:finished) => every status in @statuses { status is not :pending | :running }
     none => @work_left() < (old self).work_left()
   }
@@ -239,7 +222,6 @@ fn Tracker.advance(edit self) -> Turn? {
   }
 
   ready = @dispatcher.start_next()
-  if ready is some(step) and @layout.barrier == step and not @is_closing { return none }
   if ready is some(step) and must_hold(step, @layout, @statuses, @dispatcher) {
     @dispatcher.hold(step)
     return none
@@ -407,12 +389,21 @@ spec fn Tracker.is_open_case(self, step: Int) -> Bool {
   @layout.kinds[step] is :case and @statuses[step] is :pending | :running
 }
 
-spec fn Tracker.has_open_case(self) -> Bool {
-  any step in 0..@statuses.size { @is_open_case(step) }
+spec fn Tracker.are_tests_over(self) -> Bool {
+  every step in 0..@statuses.size { not @is_open_case(step) }
 }
 
-spec fn Tracker.is_at_barrier(self) -> Bool {
-  @layout.barrier is some(barrier) and @dispatcher.is_active(barrier)
+spec fn Tracker.keeps_to_layout(self) -> Bool {
+  @dispatcher.schedule.waits_for == @layout.waits_for
+    and @dispatcher.schedule.first_deferred == @layout.unmoved_count()
+}
+
+spec fn Tracker.is_due_to_close(self) -> Bool {
+  @dispatcher.schedule.has_deferred() and @are_tests_over()
+}
+
+spec fn Tracker.is_closing(self) -> Bool {
+  @layout.first_moved is not none and @are_tests_over() and not @dispatcher.schedule.has_deferred()
 }
 
 pub spec fn may_become(before: Status, after: Status) -> Bool {
@@ -422,12 +413,7 @@ pub spec fn may_become(before: Status, after: Status) -> Bool {
 // A case that's skipped gets its status at once, and goes through the schedule later.
 spec fn Tracker.agrees_with_schedule(self, step: Int) -> Bool {
   match @statuses[step] {
-    :pending => @dispatcher.schedule.is_waiting(step)
-      or if @layout.barrier == step {
-        @is_at_barrier()
-      } else {
-        @dispatcher.lobby.waiting.has(step)
-      }
+    :pending => @dispatcher.schedule.is_waiting(step) or @dispatcher.lobby.waiting.has(step)
     :running =>
       @dispatcher.schedule.stages[step] is :started and not @dispatcher.lobby.waiting.has(step)
     :succeeded | :failed | :unneeded => @dispatcher.schedule.stages[step] is :ended

@@ -2,10 +2,10 @@
 
 part of dispatcher
 
-// Whether no user's step is active, and no step can start or be admitted.
+// Whether no step is active, and none can start or be admitted.
 spec fn Dispatcher.is_idle(self) -> Bool {
   @schedule.has_none_ready()
-    and @is_quiet_before(0)
+    and @has_none_active()
     and every step in @lobby.waiting { not @lobby.occupancy.has_room(@roster().demand_at(step)) }
 }
 
@@ -29,8 +29,7 @@ proof fn turn_runs_on(dispatcher: Dispatcher, id: UserId, last: StepId) {
 
 // So nobody is inside, and the first step that hadn't ended would have room.
 proof fn idle_means_ended(dispatcher: Dispatcher, count: Int) {
-  require dispatcher.is_idle(), 0 <= count <= dispatcher.schedule.stages.size
-  require dispatcher.is_quiet_before(count)
+  require dispatcher.is_idle(), 0 <= count <= dispatcher.schedule.first_deferred
   claim every step in 0..count { dispatcher.schedule.stages[step] is :ended }
 
   if count > 0 {
