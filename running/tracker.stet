@@ -12,7 +12,7 @@ import ../planning/layout { Layout, StepId }
 import ../planning/roster { Roster, UserId, has_cases_in, has_turns_in }
 import ./closing { closing_waits, guards_teardowns }
 import ./dispatcher { Dispatcher, first_ends_first }
-import ./schedule { Schedule }
+import ./schedule { Schedule, same_progress }
 
 pub type Status =
   | pending
@@ -161,7 +161,7 @@ pub fn Tracker.next(edit self) -> Turn {
 
   @close_if_due()
   loop {
-    decreases @work_left()
+    decreases @dispatcher.schedule.unended_count()
     invariant not @is_due_to_close()
     invariant every step in 0..@statuses.size {
       @statuses[step] == old @statuses[step]
@@ -172,6 +172,7 @@ pub fn Tracker.next(edit self) -> Turn {
   }
 }
 
+// Closes the run if the tests are over and some teardowns are waiting for that.
 fn Tracker.close_if_due(edit self) {
   claim terminates
   claim never panics
@@ -198,8 +199,7 @@ fn first_open_case(start: StepId, layout: Layout, statuses: [Status]) -> StepId 
   statuses.size
 }
 
-// Takes one step from the schedule, or else from the lobby. Returns none if it held or skipped that
-// step. The schedule comes first, since a step that's skipped there may end a turn.
+// Hands out the next step that may go. If that has nothing to do, it ends it and returns none.
 fn Tracker.advance(edit self) -> Turn? {
   proved require not @is_due_to_close()
   claim terminates
@@ -211,7 +211,7 @@ fn Tracker.advance(edit self) -> Turn? {
       step < @statuses.size and old @statuses[step] is :pending and @statuses[step] is :running
     some(:wait) => any status in @statuses { status is :running }
     some(:finished) => every status in @statuses { status is not :pending | :running }
-    none => @work_left() < (old self).work_left()
+    none => @dispatcher.schedule.unended_count() < (old @dispatcher).schedule.unended_count()
   }
 
   claim if @is_canceled and result is some(:perform(step)) { @layout.kinds[step] is :teardown(_) }
@@ -221,13 +221,8 @@ fn Tracker.advance(edit self) -> Turn? {
       or (old @statuses[step] is :pending and @statuses[step] is :unneeded)
   }
 
-  ready = @dispatcher.start_next()
-  if ready is some(step) and must_hold(step, @layout, @statuses, @dispatcher) {
-    @dispatcher.hold(step)
-    return none
-  }
-
-  step = ready else @dispatcher.admit() else {
+  proof needed_users_are_not_gone(self)
+  step = take_step(edit @dispatcher, @layout, @statuses) else {
     return if @dispatcher.schedule.started_count > 0 { :wait } else { :finished }
   }
 
@@ -238,9 +233,8 @@ fn Tracker.advance(edit self) -> Turn? {
 
   if @statuses[step] is :pending {
     if is_needed(step, @layout, @statuses) {
-      proof if @dispatcher.roster().by_step.get(step) is some(id) {
-        needed_user_is_not_gone(old self, id, step)
-        prove @dispatcher.presences()[id] is :inside
+      prove if @dispatcher.roster().by_step.get(step) is some(id) {
+        @dispatcher.presences()[id] is :inside
       }
 
       proof needed_step_has_setups(old self, step)
@@ -355,9 +349,44 @@ fn Tracker.give_up(edit self, case: StepId) {
   }
 }
 
+// Takes a step from the schedule, holding those that have to wait in the lobby, or else one from
+// the lobby. The schedule comes first, since a step that's skipped there may end a turn.
+fn take_step(edit dispatcher: Dispatcher, layout: Layout, statuses: [Status]) -> StepId? {
+  proved require statuses.size == layout.kinds.size,
+    statuses.size == dispatcher.schedule.stages.size
+  proved require awaits_needed_steps(dispatcher, layout, statuses)
+  claim terminates
+  claim never panics
+  claim has_only_taken(result, dispatcher, old dispatcher, statuses)
+
+  // Only a step that has nothing to do can pass its turn by.
+  claim if result is some(step) and dispatcher.needs_turn(step) {
+    not must_hold(step, layout, statuses, dispatcher)
+      and not (old dispatcher).lobby.waiting.has(step)
+  }
+
+  // It only returns none if a step is out, or only the deferred ones are left.
+  claim if result is none and dispatcher.has_none_active() {
+    dispatcher.schedule.started_count == 0
+      and every step in 0..dispatcher.schedule.first_deferred { dispatcher.has_ended(step) }
+  }
+
+  while dispatcher.start_next() is some(step) {
+    decreases dispatcher.schedule.stages.size - dispatcher.schedule.started_count
+    invariant has_only_taken(none, dispatcher, old dispatcher, statuses)
+
+    if not must_hold(step, layout, statuses, dispatcher) { return step }
+    dispatcher.hold(step)
+  }
+
+  dispatcher.admit()
+}
+
 // A step that's to be performed waits in the lobby if it needs a turn, or if an earlier step there
 // may come first. A join that begins a case's turn waits for that too.
 fn must_hold(step: StepId, layout: Layout, statuses: [Status], dispatcher: Dispatcher) -> Bool {
+  proved require step < statuses.size and statuses.size == layout.kinds.size
+
   if statuses[step] is not :pending { return false }
   if dispatcher.needs_turn(step) {
     layout.kinds[step] is :join or is_needed(step, layout, statuses)
@@ -368,6 +397,9 @@ fn must_hold(step: StepId, layout: Layout, statuses: [Status], dispatcher: Dispa
 
 // Whether a pending step that's ready has anything to do.
 fn is_needed(step: StepId, layout: Layout, statuses: [Status]) -> Bool {
+  proved require step < statuses.size and statuses.size == layout.kinds.size
+  claim never panics
+
   match layout.kinds[step] {
     :setup =>
       layout.users[step].any(user => layout.kinds[user] is :case and statuses[user] is :pending)
@@ -420,13 +452,6 @@ spec fn Tracker.agrees_with_schedule(self, step: Int) -> Bool {
     :blocked(_) | :canceled =>
       @layout.kinds[step] is :case and @dispatcher.schedule.stages[step] is not :started
   }
-}
-
-// Each step has to be started, and then ended.
-spec fn Tracker.work_left(self) -> Int {
-  claim result >= 0
-
-  2 * @dispatcher.schedule.unended_count() + @statuses.size - @dispatcher.schedule.started_count
 }
 
 // Whether the step is a setup that succeeded, and whose teardown hasn't been handed out.

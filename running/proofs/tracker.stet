@@ -1,6 +1,55 @@
-// The lemmas that only the proofs in tracker.stet need.
+// The terms and lemmas that only the proofs in tracker.stet need.
 
 part of tracker
+
+// Whether all that has happened is that this step became active, and some pending ones were held.
+spec fn has_only_taken(
+  taken: StepId?,
+  after: Dispatcher,
+  before: Dispatcher,
+  statuses: [Status],
+) -> Bool {
+  identical(after.roster(), before.roster())
+    and after.has_same_waits(before)
+    and after.schedule.unended_count() == before.schedule.unended_count()
+    and (if taken is some(step) { after.is_active(step) and before.is_to_come(step) })
+    and (every step in 0..statuses.size {
+      taken == step
+        or (same_progress(after.schedule.stages[step], before.schedule.stages[step])
+          and after.lobby.waiting.has(step) == before.lobby.waiting.has(step))
+        or (before.schedule.is_waiting(step)
+          and after.lobby.waiting.has(step)
+          and statuses[step] is :pending)
+    })
+    and every id, user in after.roster().users {
+      after.presences()[id] == before.presences()[id]
+        or (taken == user.first and after.presences()[id] is :inside)
+    }
+}
+
+// Whether no user is gone while one of its steps still has something to do.
+spec fn awaits_needed_steps(dispatcher: Dispatcher, layout: Layout, statuses: [Status]) -> Bool {
+  require statuses.size == layout.kinds.size
+
+  every step, id in dispatcher.roster().by_step {
+    if statuses.get(step) is some(:pending) and is_needed(step, layout, statuses) {
+      dispatcher.presences()[id] is not :gone
+    }
+  }
+}
+
+proof fn needed_users_are_not_gone(tracker: Tracker) {
+  claim awaits_needed_steps(tracker.dispatcher, tracker.layout, tracker.statuses)
+
+  prove every step, id in tracker.dispatcher.roster().by_step {
+    if tracker.statuses.get(step) is some(:pending)
+        and is_needed(step, tracker.layout, tracker.statuses) {
+      tracker.dispatcher.presences()[id] is not :gone
+    }
+  } by {
+    needed_user_is_not_gone(tracker, id, step)
+  }
+}
 
 // A user that's gone before its end never began, so none of its steps has anything to do.
 proof fn needed_user_is_not_gone(tracker: Tracker, id: UserId, step: StepId) {
