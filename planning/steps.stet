@@ -14,13 +14,19 @@ pub type Source = fixture(FixtureId) | test(Size) | nothing
 
 const no_subject = Subject { source: :nothing, name: "", picks: [], inputs: [] }
 
-// There's a subject for each step. The cost is that of all the setups.
-pub data Steps { layout: Layout = Layout.new(), subjects: List<Subject> = [], cost: i128 = 0 }
+// The steps during which a case is a user of its fixtures. With per-test fixtures, `first` and
+// `last` are joins around their setups and teardowns. With none, all three are the same step.
+pub data CaseTurn { first: StepId, case: StepId, last: StepId }
+
+pub data Steps {
+  layout: Layout = Layout.new(),
+  subjects: List<Subject> = [],  // One for each step.
+  turns: List<CaseTurn> = [],    // One for each case in order, if any fixture is contested.
+  cost: i128 = 0,                // That of all the setups.
+}
 
 // Each fixture is set up just before the first case that uses it, and torn down just after the
-// last, unless its teardown moves to the end. If any fixture is contested, there's a join just
-// before a case's per-test setups and another just after its per-test teardowns. A run begins and
-// ends the case's turn at those.
+// last, unless its teardown moves to the end.
 pub fn lay_out(catalog: Catalog, cases: [Case]) -> Steps {
   proved require every case in cases { is_case(case, catalog) }
   claim result.follow(catalog) and result.keep_tests_apart(catalog)
@@ -31,16 +37,23 @@ pub fn lay_out(catalog: Catalog, cases: [Case]) -> Steps {
   has_turns = not catalog.contested().is_empty()
   var builder = Builder { catalog, lifetimes: sharing.lifetimes }
   for position, case in cases {
+    invariant every other: Case {
+      builder.steps.count_of(other) == cases[..position].count_of(other)
+    }
+
     usage = sharing.usages[position]
-    builder.add_setups(usage, has_turns)
-    builder.add_case(case, usage)
-    last_of_turn = if has_turns { builder.first_per_test(usage) } else { none }
-    for id in reverse usage.uses.sorted() {
+    (shared, per_test) = split_by_scope(usage, sharing.lifetimes, catalog)
+    shared_setups = builder.add_shared_setups(shared)
+    if has_turns {
+      builder.add_turn(case, usage, per_test, shared_setups)
+    } else {
+      builder.add_without_turn(case, usage, per_test, shared_setups)
+    }
+
+    for id in reverse shared.sorted() {
       if sharing.lifetimes[id].last_case == position and not is_moved[id] {
         builder.add_teardown(id)
       }
-
-      if id == last_of_turn { builder.join_since(builder.setups[id]) }
     }
   }
 
@@ -50,6 +63,19 @@ pub fn lay_out(catalog: Catalog, cases: [Case]) -> Steps {
   }
 
   take builder.steps
+}
+
+// Returns a case's shared lifetimes and then its per-test ones, which come last in the catalog.
+fn split_by_scope(
+  usage: Usage,
+  lifetimes: [Lifetime],
+  catalog: Catalog,
+) -> ([LifetimeId], [LifetimeId]) {
+  from usage
+
+  at = usage.uses.find_where(id => catalog.fixtures[lifetimes[id].fixture].scope is :per_test)
+    else usage.uses.size
+  (usage.uses[..at], usage.uses[at..])
 }
 
 type Builder {
@@ -69,43 +95,84 @@ type Builder {
   claim every method {
     identical(@catalog, old @catalog) and @lifetimes == old @lifetimes
   }
-  claim every method except [add_case] {
+  claim every method except [add_turn, add_without_turn, add_own_steps, add_case] {
     every case: Case { @steps.count_of(case) == (old @steps).count_of(case) }
   }
 
-// Begins those of a case's lifetimes that are new.
-fn Builder.add_setups(edit self, usage: Usage, has_turns: Bool) {
-  claim every id in usage.uses { @is_free(id) }
-
-  var awaited = List<StepId>()  // The case's shared setups, or a join of them.
-  var must_join = has_turns
-  for id in usage.uses {
-    fixture = @lifetimes[id].fixture
-    is_new = id >= @setups.size
-    match @catalog.fixtures[fixture].scope {
-      :shared => {
-        // Only one variant of a shared fixture is up at a time.
-        if is_new { @add_setup(id, after: @last_teardowns.get(fixture)) }
-        awaited.push(@setups[id])
-      }
-      // Without this wait, workers that were idle during a slow shared setup would set up the
-      // per-test fixtures of every case in the plan.
-      :per_test => {
-        if must_join or awaited.size > 1 { awaited = [@add_join(awaited)] }
-        must_join = false
-        @add_setup(id, after: awaited.first())
-      }
+// Begins those of a case's shared lifetimes that are new, and returns the setups of them all.
+fn Builder.add_shared_setups(edit self, shared: [LifetimeId]) -> List<StepId> {
+  for id in shared {
+    // Only one variant of a shared fixture is up at a time.
+    if id >= @setups.size {
+      @add_setup(id, after: @last_teardowns.get(@lifetimes[id].fixture))
     }
   }
+
+  @setups_of(shared)
 }
 
-fn Builder.first_per_test(self, usage: Usage) -> LifetimeId? {
-  usage.uses.first_where(id => @catalog.fixtures[@lifetimes[id].fixture].scope is :per_test)
+// Adds a case's own steps, and records its turn. The join that begins the turn waits for the shared
+// setups, so that a case which has its turn only waits for its own steps.
+fn Builder.add_turn(
+  edit self,
+  case: Case,
+  usage: Usage,
+  per_test: [LifetimeId],
+  shared_setups: [StepId],
+) {
+  proved require @can_add(case, usage, per_test)
+  claim @has_added(case, old self)
+
+  if per_test.is_empty() {
+    step = @add_case(case, usage)
+    @steps.turns.push(CaseTurn { first: step, case: step, last: step })
+    return
+  }
+
+  first = @add_join(shared_setups)
+  step = @add_own_steps(case, usage, per_test, after: first)
+  last = @add_join(@steps_after(first))
+  @steps.turns.push(CaseTurn { first, case: step, last })
 }
 
-// Adds a join of this step and all those after it.
-fn Builder.join_since(edit self, first: StepId) {
-  _ = @add_join(List.filled_by(@steps.subjects.size - first, offset => StepId(first + offset)))
+// Adds a case's own steps. Any join here only saves each per-test setup from listing every shared
+// one.
+fn Builder.add_without_turn(
+  edit self,
+  case: Case,
+  usage: Usage,
+  per_test: [LifetimeId],
+  shared_setups: [StepId],
+) {
+  proved require @can_add(case, usage, per_test)
+  claim @has_added(case, old self)
+
+  needs_join = shared_setups.size > 1 and not per_test.is_empty()
+  after: StepId? = if needs_join { @add_join(shared_setups) } else { shared_setups.first() }
+  _ = @add_own_steps(case, usage, per_test, after)
+}
+
+// Adds a case between its per-test setups and teardowns, and returns its step. The setups wait for
+// `after`, which stands for all the shared ones. Otherwise workers that were idle during a slow
+// shared setup would set up the per-test fixtures of every case in the plan.
+fn Builder.add_own_steps(
+  edit self,
+  case: Case,
+  usage: Usage,
+  per_test: [LifetimeId],
+  after: StepId?,
+) -> StepId {
+  proved require @can_add(case, usage, per_test)
+  claim @has_added(case, old self)
+
+  for id in per_test { @add_setup(id, after) }
+  step = @add_case(case, usage)
+  for id in reverse per_test { @add_teardown(id) }
+  step
+}
+
+fn Builder.steps_after(self, step: StepId) -> List<StepId> {
+  List.filled_by(@steps.subjects.size - step - 1, offset => StepId(step + 1 + offset))
 }
 
 fn Builder.add_join(edit self, steps: [StepId]) -> StepId {
@@ -140,19 +207,18 @@ fn Builder.add_setup(edit self, id: LifetimeId, after: StepId?) {
   @steps.cost += entry.cost
 }
 
-fn Builder.add_case(edit self, case: Case, usage: Usage) {
+fn Builder.add_case(edit self, case: Case, usage: Usage) -> StepId {
   proved require is_case(case, @catalog), is_usage_of(usage, case, @lifetimes, @catalog)
   proved require every id in usage.uses { @is_free(id) }
-  claim every other: Case {
-    @steps.count_of(other) == (old @steps).count_of(other) + Int(other == case)
-  }
+  claim @has_added(case, old self)
 
   name = @catalog.tests[case.test_index].name
   inputs = @setups_of(usage.needs)
 
   // allow(slow-guard): the layout's proofs rest on this check of the step's fixtures.
-  _ = @steps.layout.add_case(@setups_of(usage.uses))
+  step = @steps.layout.add_case(@setups_of(usage.uses))
   @steps.subjects.push(Subject { source: :test(case.test_index), name, picks: case.picks, inputs })
+  step
 }
 
 fn Builder.add_teardown(edit self, id: LifetimeId) {
@@ -168,6 +234,20 @@ fn Builder.setups_of(self, ids: [LifetimeId]) -> List<StepId> {
   claim every at, id in ids { id < @setups.size and result[at] == @setups[id] }
 
   ids.map(id => @setups[id])
+}
+
+// Whether a case only lacks the setups of these per-test lifetimes.
+spec fn Builder.can_add(self, case: Case, usage: Usage, per_test: [LifetimeId]) -> Bool {
+  is_case(case, @catalog)
+    and is_usage_of(usage, case, @lifetimes, @catalog)
+    and every id in usage.uses { @is_free(id) or per_test.has(id) }
+}
+
+// Whether this case has one more step than before, and the others have as many.
+spec fn Builder.has_added(self, case: Case, before: Builder) -> Bool {
+  every other: Case {
+    @steps.count_of(other) == before.steps.count_of(other) + Int(other == case)
+  }
 }
 
 // Whether a lifetime is shared, or has begun and is yet to be used by a case.

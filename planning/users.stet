@@ -3,13 +3,12 @@
 import ./catalog { Catalog, FixtureId, TestEntry }
 import ./layout { StepId }
 import ./roster { Access, DemandId, Resource, ResourceId, Roster, User, no_demand }
-import ./steps { Steps }
+import ./steps { CaseTurn, Steps }
 
 // Users are counted by fixture and not by setup. A case is a user until its per-test teardowns have
 // ended, and a shared fixture that those don't need may have been replaced by then.
 type Finder {
   catalog: read Catalog,
-  steps: read Steps,
   roster: Roster = Roster {},
   by_fixture: Map<FixtureId, ResourceId> = Map(),
   latest_setups: Map<FixtureId, ResourceId> = Map(),  // For the fixtures that some test spoils.
@@ -18,19 +17,24 @@ type Finder {
   demand_ids: Map<List<(ResourceId, Access)>, DemandId> = Map(),
 }
 
+// `steps` has to be laid out from this catalog, so that it has a turn for each case.
 pub fn find_users(catalog: Catalog, steps: Steps) -> Roster {
   contested = catalog.contested()
   if contested.is_empty() { return Roster {} }
 
-  var finder = Finder { catalog, steps }
+  var finder = Finder { catalog }
   for id in contested {
     finder.by_fixture[id] = finder.add_resource(catalog.fixtures[id].limit)
   }
 
   spoiled = Set.of(catalog.tests.flat_map(entry => entry.spoils))
+  var case_count = 0
   for step, subject in steps.subjects {
     match subject.source {
-      :test(index) => finder.add_case(step, catalog.tests[index])
+      :test(index) => {
+        finder.add_case(steps.turns[case_count], catalog.tests[index])
+        case_count += 1
+      }
       :fixture(id) if catalog.fixtures[id].scope is :shared => {
         if steps.layout.kinds[step] is :setup and spoiled.has(id) {
           finder.latest_setups[id] = finder.add_resource(limit: none)
@@ -67,15 +71,7 @@ fn Finder.find_under(self, fixture: FixtureId) -> List<ResourceId> {
   resources.keys()
 }
 
-fn Finder.add_case(edit self, case: StepId, entry: TestEntry) {
-  // Its first per-test fixture is set up just after one join, and torn down just before the other.
-  var first = case, last = case
-  if entry.uses.find_where(id => @catalog.fixtures[id].scope is :per_test) is some(at) {
-    setup = @steps.layout.uses[case][at]
-    first = setup - 1
-    last = (@steps.layout.teardowns[setup] else panic("every setup has a teardown")) + 1
-  }
-
+fn Finder.add_case(edit self, turn: CaseTurn, entry: TestEntry) {
   alone = Set.of(entry.alone)
   spoiled = Set.of(entry.spoils)
   var wanted = List<(ResourceId, Access)>()
@@ -86,8 +82,8 @@ fn Finder.add_case(edit self, case: StepId, entry: TestEntry) {
     wanted.push((setup, if spoiled.has(id) { :last } else { :together }))
   }
 
-  for (resource, _) in wanted { @roster.resources[resource].last_case = first }
-  @add_user(first, last, case, wanted)
+  for (resource, _) in wanted { @roster.resources[resource].last_case = turn.first }
+  @add_user(turn.first, turn.last, turn.case, wanted)
 }
 
 fn Finder.add_user(
