@@ -1,8 +1,6 @@
-fn per_test(name: Str, take needs: List<Text> = []) -> Fixture<Int> { Fixture { name, needs } }
+import ../tests/declaring { shared_fixture }
 
-fn shared_fixture(name: Str, take needs: List<Text> = []) -> Fixture<Int> {
-  Fixture { name, needs, scope: :shared }
-}
+fn per_test(name: Str, take needs: List<Text> = []) -> Fixture<Int> { Fixture { name, needs } }
 
 fn Catalog.names(self, ids: [FixtureId]) -> List<Text> { ids.map(id => @fixtures[id].name) }
 

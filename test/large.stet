@@ -1,15 +1,12 @@
 // Plans and runs suites that are large in different ways, with as many steps out at once as the run
 // allows, first with no failures and then with one setup in a thousand failing.
 import fixtures { Fixture, Next, Plan, Refusal, Run, Summary, Test }
-
-fn shared_fixture(name: Str, variant_count: Size, take needs: List<Text> = []) -> Fixture<Int> {
-  Fixture { name, needs, variants: List.filled_by(variant_count, n => n), scope: :shared }
-}
+import ../tests/declaring { shared_fixture }
 
 fn many_tests(count: Size) -> Plan<Int> {
   declared: List<Fixture<Int>> = [
-    shared_fixture("db", 2),
-    shared_fixture("seed", 0, ["db"]),
+    shared_fixture("db", variants: [0, 1]),
+    shared_fixture("seed", ["db"]),
     Fixture { name: "session", needs: ["seed"] },
   ]
 
@@ -18,7 +15,11 @@ fn many_tests(count: Size) -> Plan<Int> {
 
 fn deep_chain(depth: Size) -> Plan<Int> {
   declared = List.filled_by(depth, n => {
-    if n == depth - 1 { shared_fixture("f{n}", 2) } else { shared_fixture("f{n}", 0, ["f{n + 1}"]) }
+    if n == depth - 1 {
+      shared_fixture("f{n}", variants: [0, 1])
+    } else {
+      shared_fixture("f{n}", ["f{n + 1}"])
+    }
   })
 
   Plan<Int>.new(declared, [Test { name: "t", needs: ["f0"] }])
@@ -26,7 +27,7 @@ fn deep_chain(depth: Size) -> Plan<Int> {
 
 // Each test has a fixture of its own.
 fn unrelated_fixtures(count: Size) -> Plan<Int> {
-  declared = List.filled_by(count, n => shared_fixture("f{n}", 2))
+  declared = List.filled_by(count, n => shared_fixture("f{n}", variants: [0, 1]))
   Plan<Int>.new(declared, List.filled_by(count, n => Test { name: "t{n}", needs: ["f{n}"] }))
 }
 
@@ -40,7 +41,8 @@ fn one_test_needing(declared: [Fixture<Int>]) -> Plan<Int> {
 }
 
 fn wide(count: Size, variant_count: Size) -> Plan<Int> {
-  one_test_needing(List.filled_by(count, n => shared_fixture("f{n}", variant_count)))
+  variants = List.filled_by(variant_count, n => n)
+  one_test_needing(List.filled_by(count, n => shared_fixture("f{n}", variants: variants)))
 }
 
 // Half of the fixtures are shared, and half are per-test.
@@ -77,10 +79,10 @@ fn own_devices(count: Size) -> Plan<Int> {
 fn many_spoils(count: Size) -> Plan<Int> {
   names = List.filled_by(count, n => "f{n}")
   tests = ["t", "u"].map(name => Test { name, needs: names, spoils: names })
-  Plan<Int>.new(names.map(name => shared_fixture(name, 0)), tests)
+  Plan<Int>.new(names.map(name => shared_fixture(name)), tests)
 }
 
-fn single_user(name: Str) -> Fixture<Int> { Fixture { name, scope: :shared, limit: 1 } }
+fn single_user(name: Str) -> Fixture<Int> { shared_fixture(name, limit: 1) }
 
 // The tests that need both instruments keep being passed, since the caller reports one step at a
 // time and the other instrument is then in use.

@@ -1,17 +1,11 @@
 import fixtures { Cost, Fixture, Plan, Test }
 import random
+import ./declaring { needing, shared_fixture }
+import ./dry_runs { case_order, cases_in, setup_count, setups_in }
 import ./suites { Suite, random_contested_suite, random_suite }
 
 fn two_variants(name: Str, cost: Cost) -> Fixture<Int> {
-  Fixture { name, variants: [0, 1], cost, scope: :shared }
-}
-
-fn case_order(plan: Plan<Int>) -> List<Text> {
-  plan.actions().filter_map(action => if action is :test(case) { "{case}" } else { none })
-}
-
-fn setup_count(plan: Plan<Int>, name: Str) -> Int {
-  plan.actions().count(action => action is :setup(fixture) and fixture.name == name)
+  shared_fixture(name, variants: [0, 1], cost: cost)
 }
 
 test "tests take turns on each variant, in the order that they were declared" {
@@ -85,13 +79,11 @@ test "with every combination in use, each case after the first costs one setup" 
   })
 
   plan = Plan<Int>.new(declared, [Test { name: "t", needs: ["0", "1", "2", "3"] }])
-  expect plan.actions().count(action => action is :setup(_)) == 4 + case_order(plan).size - 1
+  expect setups_in(plan.actions()).size == 4 + case_order(plan).size - 1
 
   costliest = try declared.first_where(fixture => costs.all(cost => cost <= fixture.cost))
   expect setup_count(plan, costliest.name) == costliest.variants.size
 }
-
-fn needing(name: Str, take needs: List<Text>) -> Test { Test { name, needs } }
 
 test "switches that cost the same come in the order of their fixtures' first tests" {
   (db, browser, os) = (two_variants("db", 1), two_variants("browser", 1), two_variants("os", 1))
@@ -250,8 +242,7 @@ test "in any suite, switches that tie come in the order of their first tests" (s
   var rng = random.new(seed)
   suite = random_tied_suite(edit rng)
   var switched = Set<Text>()
-  for action in Plan<Int>.new(suite.declared, suite.tests).actions() {
-    :setup(fixture) = action else continue
+  for fixture in setups_in(Plan<Int>.new(suite.declared, suite.tests).actions()) {
     if suite.fixture(fixture.name).scope is :shared and fixture.param(fixture.name) == 1 {
       switched.add(fixture.name)
     }
@@ -279,8 +270,7 @@ test "cases with the same shared variants and spoils stay in the order declared"
   var rng = random.new(seed)
   suite = random_contested_suite(edit rng)
   var latest = Map<Text, Int>()
-  for action in Plan<Int>.new(suite.declared, suite.tests).actions() {
-    :test(case) = action else continue
+  for case in cases_in(Plan<Int>.new(suite.declared, suite.tests).actions()) {
     at = try suite.tests.find_where(declared => declared.name == case.name)
     choices = case.choices.filter(choice => suite.fixture(choice.fixture).scope is :shared)
     kind = "{choices} {Set.of(suite.tests[at].spoils).keys().sorted()}"
@@ -292,9 +282,7 @@ test "cases with the same shared variants and spoils stay in the order declared"
 test "a shared fixture is only set up again if it, or one under it, has switched" (seed: u64) {
   var rng = random.new(seed)
   suite = random_suite(edit rng)
-  setups = Plan<Int>.new(suite.declared, suite.tests)
-    .actions()
-    .filter_map(action => if action is :setup(fixture) { fixture } else { none })
+  setups = setups_in(Plan<Int>.new(suite.declared, suite.tests).actions())
   for at, fixture in setups {
     if suite.fixture(fixture.name).scope is :per_test { continue }
     previous = setups[..at].find_last_where(other => other == fixture) else continue
@@ -307,9 +295,7 @@ test "a shared fixture is only set up again if it, or one under it, has switched
 test "in any suite, those that spoil the costliest fixture follow its other cases" (seed: u64) {
   var rng = random.new(seed)
   suite = random_contested_suite(edit rng)
-  cases = Plan<Int>.new(suite.declared, suite.tests)
-    .actions()
-    .filter_map(action => if action is :test(case) { case } else { none })
+  cases = cases_in(Plan<Int>.new(suite.declared, suite.tests).actions())
   changed = shared_in_use(suite).filter(fixture => {
     fixture.variants.size > 1 or suite.tests.any(declared => declared.spoils.has(fixture.name))
   })

@@ -1,6 +1,8 @@
 import fixtures { Action, Fixture, Plan, Run, Test }
 import random
 import ./caller { play }
+import ./declaring { needing }
+import ./dry_runs { listing }
 import ./suites { Suite, random_contested_suite, random_suite_of_kind }
 
 const cloud = Fixture<Int> { name: "cloud", cost: 50, scope: :shared, late: true }
@@ -9,16 +11,12 @@ const account = Fixture<Int> { name: "account", scope: :shared }
 const rig = Fixture<Int> { name: "rig", variants: [1, 2], cost: 100, scope: :shared }
 
 // Tests named a, b and so on, with these needs.
-fn needing(needs: [List<Text>]) -> List<Test> {
-  List.filled_by(needs.size, at => Test { name: ["a", "b", "c"][at], needs: needs[at] })
-}
-
-fn listing<Param: Copy + Owned + Shown>(plan: Plan<Param>) -> Text {
-  plan.actions().map(action => "{action}").join(", ")
+fn lettered(needs: [List<Text>]) -> List<Test> {
+  List.filled_by(needs.size, at => needing(["a", "b", "c"][at], needs[at]))
 }
 
 test "a late teardown comes after the last case's other teardowns, and costs the same" {
-  tests = needing([["cloud"], ["cache"]])
+  tests = lettered([["cloud"], ["cache"]])
   plan = Plan<Int>.new([cloud, cache], tests)
   expect listing(plan)
     == "set up cloud, test a, set up cache, test b, tear down cache, tear down cloud"
@@ -28,14 +26,14 @@ test "a late teardown comes after the last case's other teardowns, and costs the
 
 test "late teardowns come in the reverse of the order of their setups" {
   plan =
-    Plan<Int>.new([cloud, Fixture { ..cache, late: true }], needing([["cloud"], ["cache"], []]))
+    Plan<Int>.new([cloud, Fixture { ..cache, late: true }], lettered([["cloud"], ["cache"], []]))
   expect listing(plan)
     == "set up cloud, test a, set up cache, test b, test c, tear down cache, tear down cloud"
 }
 
 test "a fixture above a late one is torn down as early as ever" {
   seed = Fixture<Int> { name: "seed", needs: ["cloud"], scope: :shared }
-  expect listing(Plan<Int>.new([cloud, seed], needing([["seed"], []])))
+  expect listing(Plan<Int>.new([cloud, seed], lettered([["seed"], []])))
     == "set up cloud, set up seed, test a, tear down seed, test b, tear down cloud"
 }
 
@@ -45,7 +43,7 @@ test "only the teardown of a late fixture's last variant moves" {
     Fixture { name: "rig", variants: ["old", "new"], cost: 100, scope: :shared },
   ]
 
-  plan = Plan<Text>.new(declared, needing([["cloud"], ["rig"]]))
+  plan = Plan<Text>.new(declared, lettered([["cloud"], ["rig"]]))
   expect listing(plan)
     == "set up cloud[cloud=eu], test a[cloud=eu], tear down cloud[cloud=eu], "
       + "set up rig[rig=old], test b[rig=old], tear down rig[rig=old], "
@@ -55,7 +53,7 @@ test "only the teardown of a late fixture's last variant moves" {
 }
 
 test "only the teardown after a late fixture's last spoil moves" {
-  var tests = needing([["cloud"], ["cloud"], ["cache"]])
+  var tests = lettered([["cloud"], ["cloud"], ["cache"]])
   for edit declared in tests { declared.spoils = declared.needs }
   expect listing(Plan<Int>.new([cloud, Fixture { ..cache, cost: 100 }], tests))
     == "set up cloud, test a, tear down cloud, set up cloud, test b, "
@@ -69,7 +67,7 @@ test "the fixtures under a late one stay up for its teardown, however far down" 
     cache,
   ]
 
-  expect listing(Plan<Int>.new(declared, needing([["cloud"], []])))
+  expect listing(Plan<Int>.new(declared, lettered([["cloud"], []])))
     == "set up cache, set up account, set up cloud, test a, test b, "
       + "tear down cloud, tear down account, tear down cache"
 }
@@ -78,7 +76,7 @@ test "a late teardown stays where it is if a fixture under it has yet to switch"
   // The rig goes back to its first variant once the lab has switched.
   others = [rig, Fixture { ..rig, name: "lab", cost: 500 }]
   on_rig = Fixture { ..cloud, needs: ["rig"] }
-  tests = needing([["cloud"], ["rig", "lab"]])
+  tests = lettered([["cloud"], ["rig", "lab"]])
   steps = listing(Plan<Int>.new(others + [on_rig], tests))
   expect steps.contains("test a[rig=2], tear down cloud[rig=2], test b")
   expect steps == listing(Plan<Int>.new(others + [Fixture { ..on_rig, late: false }], tests))
@@ -86,7 +84,7 @@ test "a late teardown stays where it is if a fixture under it has yet to switch"
 
 test "a late teardown stays ahead of a spoil under it, whether or not that's set up again" {
   declared = [Fixture { ..cloud, needs: ["account"] }, account]
-  var tests = needing([["cloud"], ["account"], ["account"]])
+  var tests = lettered([["cloud"], ["account"], ["account"]])
   for at in 1..3 { tests[at].spoils = ["account"] }
   expect listing(Plan<Int>.new(declared, tests[..2]))
     == "set up account, set up cloud, test a, tear down cloud, test b, tear down account"
@@ -97,7 +95,7 @@ test "a late teardown stays ahead of a spoil under it, whether or not that's set
 
 test "a late teardown stays ahead of a spoil that's further down" {
   net = Fixture<Int> { name: "net", needs: ["account"], scope: :shared }
-  var tests = needing([["cloud"], ["account"]])
+  var tests = lettered([["cloud"], ["account"]])
   tests[1].spoils = ["account"]
   expect listing(Plan<Int>.new([Fixture { ..cloud, needs: ["net"] }, net, account], tests))
     == "set up account, set up net, set up cloud, test a, tear down cloud, tear down net, "
@@ -107,7 +105,7 @@ test "a late teardown stays ahead of a spoil that's further down" {
 test "a late fixture under a teardown that stays put still moves" {
   net = Fixture<Int> { name: "net", scope: :shared, late: true }
   declared = [net, account, Fixture { ..cloud, needs: ["net", "account"], cost: 1 }]
-  var tests = needing([["cloud"], ["account"]])
+  var tests = lettered([["cloud"], ["account"]])
   tests[1].spoils = ["account"]
   expect listing(Plan<Int>.new(declared, tests))
     == "set up net, set up account, set up cloud, test a, tear down cloud, "
@@ -115,7 +113,7 @@ test "a late fixture under a teardown that stays put still moves" {
 }
 
 test "a late teardown moves if it would follow the spoil under it anyway" {
-  var tests = needing([["cloud"], ["rig"]])
+  var tests = lettered([["cloud"], ["rig"]])
   tests[0].spoils = ["account"]
   expect listing(Plan<Int>.new([Fixture { ..cloud, needs: ["account"] }, account, rig], tests))
     == "set up rig[rig=1], test b[rig=1], tear down rig[rig=1], "
@@ -171,7 +169,7 @@ test "the late mark moves no teardown past a case that spoils a fixture under it
 }
 
 test "a late teardown waits for every test, but not for another teardown" {
-  summary = play([cloud, cache], needing([["cloud"], ["cache"]]), caller => {
+  summary = play([cloud, cache], lettered([["cloud"], ["cache"]]), caller => {
     expect caller.take_steps() == "set up cloud, set up cache, wait"
     expect caller.pass("set up cloud") == "test a, wait"
     expect caller.pass("set up cache") == "test b, wait"
@@ -186,7 +184,7 @@ test "a late teardown waits for every test, but not for another teardown" {
 
 test "an earlier variant's teardown isn't late, even if the last variant is left out" {
   declared = [Fixture { ..cloud, variants: [1, 2], cost: 1 }, account]
-  _ = play(declared, needing([["cloud", "account"], []]), caller => {
+  _ = play(declared, lettered([["cloud", "account"], []]), caller => {
     expect caller.take_steps() == "set up cloud[cloud=1], set up account, test b, wait"
     expect caller.pass("set up cloud[cloud=1]") == "wait"
     expect caller.botch("set up account") == "tear down cloud[cloud=1], wait"
@@ -198,7 +196,7 @@ test "an earlier variant's teardown isn't late, even if the last variant is left
 test "late teardowns take turns on the fixture under them" {
   base = Fixture<Int> { name: "base", scope: :shared, limit: 1 }
   above = ["x", "y"].map(name => Fixture<Int> { name, needs: ["base"], scope: :shared, late: true })
-  _ = play([base] + above, needing([["x"], ["y"]]), caller => {
+  _ = play([base] + above, lettered([["x"], ["y"]]), caller => {
     steps = [
       "set up base",
       "set up x",
@@ -217,7 +215,7 @@ test "late teardowns take turns on the fixture under them" {
 }
 
 test "a late teardown doesn't wait for the per-test teardown of a case that takes turns" {
-  _ = play([cloud, Fixture { name: "tx", limit: 1 }], needing([["cloud"], ["tx"]]), caller => {
+  _ = play([cloud, Fixture { name: "tx", limit: 1 }], lettered([["cloud"], ["tx"]]), caller => {
     _ = caller.take_steps()
     for step in ["set up cloud", "set up tx", "test a"] { _ = caller.pass(step) }
     expect caller.pass("test b") == "tear down tx, tear down cloud, wait"
@@ -225,7 +223,7 @@ test "a late teardown doesn't wait for the per-test teardown of a case that take
 }
 
 test "a test that's left out doesn't keep a late teardown waiting for an unrelated one" {
-  _ = play([cloud, cache, rig], needing([["cloud"], ["rig", "cache"]]), caller => {
+  _ = play([cloud, cache, rig], lettered([["cloud"], ["rig", "cache"]]), caller => {
     _ = caller.take_steps()
     for step in ["set up cloud", "test a", "set up cache", "set up rig[rig=1]"] {
       _ = caller.pass(step)
@@ -237,7 +235,7 @@ test "a test that's left out doesn't keep a late teardown waiting for an unrelat
 }
 
 test "a late teardown doesn't wait for the other setups of a test that was skipped" {
-  _ = play([cloud, cache, account], needing([["cloud"], ["cache", "account"]]), caller => {
+  _ = play([cloud, cache, account], lettered([["cloud"], ["cache", "account"]]), caller => {
     _ = caller.take_steps()
     for step in ["set up cloud", "test a"] { _ = caller.pass(step) }
     expect caller.botch("set up cache") == "tear down cloud, wait"
@@ -245,7 +243,7 @@ test "a late teardown doesn't wait for the other setups of a test that was skipp
 }
 
 test "a late teardown doesn't wait for another on account of its own canceled case" {
-  _ = play([cloud, rig], needing([["cloud", "rig"]]), caller => {
+  _ = play([cloud, rig], lettered([["cloud", "rig"]]), caller => {
     _ = caller.take_steps()
     for step in ["set up cloud", "set up rig[rig=1]"] { _ = caller.pass(step) }
     expect caller.cancel() == "wait"
@@ -255,7 +253,7 @@ test "a late teardown doesn't wait for another on account of its own canceled ca
 
 test "a late teardown doesn't wait for another on account of its own skipped case" {
   key = Fixture<Int> { name: "key", scope: :shared }
-  _ = play([cloud, rig, key], needing([["cloud", "rig", "key"]]), caller => {
+  _ = play([cloud, rig, key], lettered([["cloud", "rig", "key"]]), caller => {
     _ = caller.take_steps()
     for step in ["set up cloud", "set up rig[rig=1]"] { _ = caller.pass(step) }
     expect caller.botch("set up key") == "tear down rig[rig=1], tear down cloud, wait"
@@ -264,7 +262,7 @@ test "a late teardown doesn't wait for another on account of its own skipped cas
 
 test "a late teardown waits for the one above it, but not for a setup that's left out" {
   seed = Fixture<Int> { name: "seed", needs: ["cloud", "rig"], scope: :shared }
-  _ = play([cloud, rig, seed], needing([["seed"]]), caller => {
+  _ = play([cloud, rig, seed], lettered([["seed"]]), caller => {
     _ = caller.take_steps()
     for step in ["set up cloud", "set up rig[rig=1]", "set up seed[rig=1]"] {
       _ = caller.pass(step)
@@ -279,7 +277,7 @@ test "a late teardown waits for the one above it, but not for a setup that's lef
 test "a step that's left out can't hold a late teardown up by way of the one above it" {
   seed = Fixture<Int> { name: "seed", needs: ["cloud"], scope: each(:shared, :per_test) }
   folder = Fixture<Int> { name: "folder", limit: each(none, 1) }
-  _ = play([cloud, seed, folder], needing([["seed", "folder"]]), caller => {
+  _ = play([cloud, seed, folder], lettered([["seed", "folder"]]), caller => {
     _ = caller.take_steps()
     for step in ["set up cloud", "set up seed"] { _ = caller.pass(step) }
 
@@ -290,8 +288,9 @@ test "a step that's left out can't hold a late teardown up by way of the one abo
 }
 
 // Runs a on cloud and b on cache, one step at a time. Returns the teardowns and then the outcomes.
-fn run_serially(cancel_after: Str = "", broken: Str = "") -> List<Text> {
-  var run = Run<Int, Text, Text>.new(Plan<Int>.new([cloud, cache], needing([["cloud"], ["cache"]])))
+fn run_cloud_and_cache(cancel_after: Str = "", broken: Str = "") -> List<Text> {
+  var run =
+    Run<Int, Text, Text>.new(Plan<Int>.new([cloud, cache], lettered([["cloud"], ["cache"]])))
   var lines = List<Text>()
   loop {
     match run.next() {
@@ -316,7 +315,7 @@ fn run_serially(cancel_after: Str = "", broken: Str = "") -> List<Text> {
 }
 
 test "a late fixture is torn down after a cancellation, but not if its setup failed" {
-  expect run_serially(cancel_after: "a") == ["tear down the cloud", "a passed", "b canceled"]
-  expect run_serially(broken: "cloud")
+  expect run_cloud_and_cache(cancel_after: "a") == ["tear down the cloud", "a passed", "b canceled"]
+  expect run_cloud_and_cache(broken: "cloud")
     == ["tear down the cache", "a skipped, as cloud failed", "b passed"]
 }

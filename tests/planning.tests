@@ -1,9 +1,6 @@
 import fixtures { Fixture, Plan, Test }
 import tasks
-
-fn listing(declared: [Fixture<Int>], tests: [Test]) -> List<Text> {
-  Plan<Int>.new(declared, tests).actions().map(action => "{action}")
-}
+import ./dry_runs { listing }
 
 test "a shared fixture is set up once, and a per-test one for each test" {
   declared: List<Fixture<Int>> = [
@@ -18,17 +15,9 @@ test "a shared fixture is set up once, and a per-test one for each test" {
     Test { name: "c" },
   ]
 
-  expect listing(declared, tests) == [
-    "set up db",
-    "set up session",
-    "test a",
-    "tear down session",
-    "set up session",
-    "test b",
-    "tear down session",
-    "tear down db",
-    "test c",
-  ]
+  expect listing(Plan<Int>.new(declared, tests))
+    == "set up db, set up session, test a, tear down session, set up session, test b, "
+      + "tear down session, tear down db, test c"
 
   expect Plan<Int>.new(declared, tests).cost() == 54
 }
@@ -40,20 +29,10 @@ test "a change of variant replaces the fixtures above it, and keeps those below"
     Fixture { name: "seed", needs: ["db"], scope: :shared },
   ]
 
-  expect listing(declared, [Test { name: "a", needs: ["seed"] }]) == [
-    "set up host",
-    "set up db[db=15]",
-    "set up seed[db=15]",
-    "test a[db=15]",
-    "tear down seed[db=15]",
-    "tear down db[db=15]",
-    "set up db[db=16]",
-    "set up seed[db=16]",
-    "test a[db=16]",
-    "tear down seed[db=16]",
-    "tear down db[db=16]",
-    "tear down host",
-  ]
+  expect listing(Plan<Int>.new(declared, [Test { name: "a", needs: ["seed"] }]))
+    == "set up host, set up db[db=15], set up seed[db=15], test a[db=15], "
+      + "tear down seed[db=15], tear down db[db=15], set up db[db=16], set up seed[db=16], "
+      + "test a[db=16], tear down seed[db=16], tear down db[db=16], tear down host"
 }
 
 test "a test knows the parameters of the fixtures that it uses indirectly" {
@@ -70,7 +49,7 @@ test "a test knows the parameters of the fixtures that it uses indirectly" {
 }
 
 test "no tests make an empty plan" {
-  expect listing([Fixture { name: "db", scope: :shared }], []).is_empty()
+  expect Plan<Int>.new([Fixture { name: "db", scope: :shared }], []).actions().is_empty()
 }
 
 test "the largest costs add up" {

@@ -1,6 +1,7 @@
 import fixtures { Action, Fixture, Plan, Test }
 import random
 import ./audit { Audit, Step }
+import ./dry_runs { cases_in, setups_in }
 import ./oracle { Oracle }
 import ./suites { key, random_contested_suite, random_suite_of_kind }
 
@@ -72,8 +73,7 @@ test "a serial run follows the plan, which is repeatable and costs what it says"
   run_serially(edit auditor, _ => true)
 
   plan = Plan<Int>.new(suite.declared, suite.tests)
-  setups =
-    plan.actions().filter_map(action => if action is :setup(fixture) { fixture } else { none })
+  setups = setups_in(plan.actions())
   expect auditor.actions() == plan.actions()
   expect plan.cost() == setups.sum(fixture => suite.fixture(fixture.name).cost)
 
@@ -104,7 +104,7 @@ test "when one fixture always fails, exactly the cases that depend on it are los
     action => not (action is :setup(fixture) and key(fixture) == key(broken)),
   )
 
-  ran = auditor.actions().filter_map(action => if action is :test(case) { key(case) } else { none })
+  ran = cases_in(auditor.actions()).map(key)
   cases = suite.tests.flat_map(declared => suite.instances(declared.name))
   expect ran.sorted() == cases.filter(case => not suite.depends_on(case, broken)).map(key).sorted()
 }

@@ -1,5 +1,6 @@
 import fixtures { Fixture, Plan, Test }
 import ./caller { play }
+import ./dry_runs { listing }
 
 const seeded: List<Fixture<Int>> = [
   Fixture { name: "db", cost: 50, scope: :shared },
@@ -9,8 +10,6 @@ const seeded: List<Fixture<Int>> = [
 fn reader(name: Str) -> Test { Test { name, needs: ["seed"] } }
 
 fn spoiler(name: Str, spoiled: Str) -> Test { Test { name, needs: ["seed"], spoils: [spoiled] } }
-
-fn listing(plan: Plan<Int>) -> Text { plan.actions().map(action => "{action}").join(", ") }
 
 test "a spoiled fixture is replaced, along with the shared ones above it" {
   plan = Plan<Int>.new(seeded, [reader("list"), spoiler("wipe", "db"), spoiler("purge", "db")])

@@ -1,11 +1,6 @@
 import fixtures { Fixture, Plan, Test }
 import ./caller { play }
-
-fn shared_fixture(name: Str, take needs: List<Text> = [], limit: Int? = none) -> Fixture<Int> {
-  Fixture { name, needs, scope: :shared, limit }
-}
-
-fn needing(name: Str, take needs: List<Text>) -> Test { Test { name, needs } }
+import ./declaring { needing, shared_fixture }
 
 fn bench(limit: Int?) -> List<Fixture<Int>> {
   [

@@ -1,6 +1,7 @@
 import fixtures { Fixture, Plan, Test }
 import random
 import ./audit { Audit, Step }
+import ./dry_runs { case_order }
 import ./suites { Suite, random_suite_of_kind }
 
 const db = Fixture<Int> { name: "db", variants: [1, 2], cost: 50, scope: :shared }
@@ -12,7 +13,7 @@ test "an unused fixture changes neither the cost nor the cases, wherever it's de
   declared: List<Fixture<Int>> = each([db, rig], [probe, db, rig], [db, rig, probe])
   plan = Plan<Int>.new(declared, spoiling_rig)
   expect plan.cost() == 300
-  expect plan.actions().filter_map(action => if action is :test(case) { "{case}" } else { none })
+  expect case_order(plan)
     == ["a[db=1, rig=1]", "a[db=1, rig=2]", "a[db=2, rig=2]", "a[db=2, rig=1]"]
 }
 
