@@ -2,6 +2,7 @@
 // allows, first with no failures and then with one setup in a thousand failing.
 import fixtures { Fixture, Next, Plan, Refusal, Run, Summary, Test }
 import ../tests/declaring { shared_fixture }
+import ./support/oldest_first { run_oldest_first }
 
 fn many_tests(count: Size) -> Plan<Int> {
   declared: List<Fixture<Int>> = [
@@ -90,22 +91,7 @@ fn check_passing(count: Size) {
   start = Clock.monotonic()
   needs: List<List<Text>> = [["scope"], ["psu"], ["scope", "psu"]]
   tests = List.filled_by(count, n => Test { name: "t{n}", needs: needs[n % 3] })
-  var run =
-    Run<Int, Int, Text>.new(Plan<Int>.new([single_user("scope"), single_user("psu")], tests))
-  var out = take_ready_steps(edit run)
-  while not out.is_empty() {
-    match out.remove(0) {
-      :setup(step) => run.setup_succeeded(step, 0)
-      :test(step) => run.test_passed(step)
-      :teardown(step) => run.teardown_succeeded(step)
-      :wait | :finished => panic("only steps were taken")
-    }
-
-    out.append(take_ready_steps(edit run))
-  }
-
-  for _ in take out { panic("every step has been reported") }
-  if not run.summary().is_success() { panic("some tests never had their turn") }
+  _ = run_oldest_first(Plan<Int>.new([single_user("scope"), single_user("psu")], tests))
   Console.print("tests that keep being passed: planned and run in {Clock.monotonic() - start}")
 }
 

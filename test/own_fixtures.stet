@@ -1,7 +1,8 @@
 // A fixture that a test has to itself mustn't make taking turns slow. Each suite is timed with and
 // without the turns on those fixtures, so that the machine's speed doesn't matter.
-import fixtures { Fixture, Next, Plan, Run, Scope, Test }
+import fixtures { Fixture, Plan, Scope, Test }
 import random
+import ./support/oldest_first { run_oldest_first }
 
 const most_slowdown = 8  // It's about 2 at worst on a quiet machine.
 
@@ -44,43 +45,11 @@ fn plan_of(shape: Shape) -> Plan<Int> {
   Plan<Int>.new(declared, tests) catch refusal { panic("{refusal}") }
 }
 
-// Takes every step that it can, and then reports the oldest. Returns the steps, and how long that
-// took. Once its time is up, it cancels the run.
+// Plans and runs a suite, and returns its steps and how long that took.
 fn perform(shape: Shape, time_allowed: Duration) -> (List<Text>, Duration) {
   start = Clock.monotonic()
-  var run = Run<Int, Int, Text>.new(plan_of(shape))
-  var out = Deque<Next<Int, Int>>(), steps = List<Text>()
-  loop {
-    while out.size < shape.most_out {
-      match run.next() {
-        :wait | :finished => break
-        step => out.push_back(step)
-      }
-    }
-
-    match out.pop_front() else break {
-      :setup(step) => {
-        steps.push("set up {step.fixture}")
-        run.setup_succeeded(step, 0)
-      }
-      :test(step) => {
-        steps.push("test {step.case}")
-        run.test_passed(step)
-      }
-      :teardown(step) => {
-        steps.push("tear down {step.fixture}")
-        run.teardown_succeeded(step)
-      }
-      :wait | :finished => panic("only steps were taken")
-    }
-
-    if Clock.monotonic() - start > time_allowed { run.cancel() }
-  }
-
-  for _ in take out { panic("every step has been reported") }
-  elapsed = Clock.monotonic() - start
-  if elapsed <= time_allowed and not run.summary().is_success() { panic("{shape} didn't pass") }
-  (steps, elapsed)
+  steps = run_oldest_first(plan_of(shape), shape.most_out, deadline: start + time_allowed)
+  (steps, Clock.monotonic() - start)
 }
 
 // A busy machine can spoil a timing, so it has three tries.

@@ -97,7 +97,7 @@ pub fn Caller.report(edit self, description: Str, is_success: Bool, skip: Size =
   }
 }
 
-fn describe(next: Next<Int, Int>) -> Text {
+pub fn describe(next: Next<Int, Int>) -> Text {
   match next {
     :setup(step) => "set up {step.fixture}"
     :test(step) => "test {step.case}"

@@ -1,8 +1,8 @@
 import fixtures { Action, Fixture, Plan, Test }
 import random
-import ./audit { Audit, Step }
+import ./audit { Audit }
 import ./dry_runs { cases_in, setups_in }
-import ./oracle { Oracle }
+import ./random_caller { run_at_random }
 import ./suites { key, random_contested_suite, random_suite_of_kind }
 
 // Performs one step at a time, to the end.
@@ -18,51 +18,14 @@ fn run_serially(edit auditor: Audit, is_success: fn(Action<Int>) -> Bool) {
   auditor.check_summary()
 }
 
-fn action_of(next: Step) -> Action<Int>? {
-  match next {
-    :setup(step) => :setup(step.fixture)
-    :test(step) => :test(step.case)
-    :teardown(step) => :teardown(step.fixture)
-    :wait | :finished => none
-  }
-}
-
 test "the rules hold however steps overlap, fail or are canceled" (seed: u64) {
   var rng = random.new(seed)
   var suite = random_suite_of_kind(edit rng, is_contested: each(false, true))
   if each(false, true) { suite.mark_some_late(edit rng) }
-  var auditor = Audit.new(suite), model = Oracle.new(suite), out = List<(Int, Step)>()
   workers = [1, 2, 4, 1000][rng.below(4)]
   failure_percent = [0, 5, 30][rng.below(3)]
   cancel_at = rng.below(100)
-
-  var turn = 0, is_finished = false
-  while not is_finished {
-    if turn == cancel_at {
-      auditor.cancel()
-      model.cancel()
-    }
-
-    turn += 1
-    if out.is_empty() or (out.size < workers and rng.below(3) > 0) {
-      (number, step) = auditor.next()
-      expect action_of(step) == model.next()
-      is_finished = step is :finished
-      if step is :wait | :finished {
-        auditor.report(number, step, true)
-      } else {
-        out.push((number, step))
-      }
-    } else {
-      (number, step) = out.swap_remove(rng.below(out.size))
-      is_success = rng.below(100) >= failure_percent
-      auditor.report(number, step, is_success)
-      model.report(number, is_success)
-    }
-  }
-
-  for _ in take out { panic("the run finished with a step out") }
-  auditor.check_summary()
+  _ = run_at_random(suite, edit rng, workers, failure_percent, (move, _) => move == cancel_at)
 }
 
 test "a serial run follows the plan, which is repeatable and costs what it says" (seed: u64) {

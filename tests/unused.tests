@@ -1,7 +1,7 @@
 import fixtures { Fixture, Plan, Test }
 import random
-import ./audit { Audit, Step }
 import ./dry_runs { case_order }
+import ./random_caller { run_at_random }
 import ./suites { Suite, random_suite_of_kind }
 
 const db = Fixture<Int> { name: "db", variants: [1, 2], cost: 50, scope: :shared }
@@ -24,28 +24,14 @@ test "an unused fixture that's faulty is still refused" {
 
 // All that a run answers to a caller who overlaps, fails and cancels steps as the seed says.
 fn answers(suite: Suite, seed: u64) -> List<Text> {
-  var rng = random.new(seed), auditor = Audit.new(suite)
-  var out = List<(Int, Step)>(), lines = List<Text>()
-  while lines.last() != "finished" {
-    if rng.below(200) == 0 { auditor.cancel() }
-    if out.is_empty() or rng.below(3) > 0 {
-      (number, step) = auditor.next()
-      match take step {
-        :wait => lines.push("wait")
-        :finished => lines.push("finished")
-        handed_out => {
-          lines.push("{auditor.actions()[number]}")
-          out.push((number, handed_out))
-        }
-      }
-    } else {
-      (number, step) = out.swap_remove(rng.below(out.size))
-      auditor.report(number, step, is_success: rng.below(10) > 0)
-    }
-  }
-
-  for _ in take out { panic("the run finished with a step out") }
-  lines
+  var rng = random.new(seed)
+  run_at_random(
+    suite,
+    edit rng,
+    workers: Int.max_value(),
+    failure_percent: 10,
+    should_cancel: (_, dice) => dice.below(200) == 0,
+  )
 }
 
 test "in any suite, the fixtures that no test depends on change no plan and no run" (seed: u64) {
