@@ -3,10 +3,16 @@
 
 import ./cases { Case, Pick }
 import ./catalog { Catalog, FixtureId, TestEntry }
-import ./dependencies { Dependencies }
+import ./ranking { Rank, rank_fixtures }
 
 // Why a shared fixture has to be replaced: a case needs another variant of it, or spoils it.
 type Change = switch(Pick) | spoil(FixtureId)
+
+// Lighter changes are made first. They're compared field by field, so a fixture is spoiled before
+// it's switched, and goes through its variants in the order declared.
+data Weight { rank: Rank, is_switch: Bool, variant: Size }
+
+Weight is Ordered
 
 // Cases that are all waiting for their turn to make one change.
 type Batch { change: Change, cases: List<Case> }
@@ -103,55 +109,11 @@ fn Grouping.costliest_switch(self, case: Case) -> Pick? {
   switches.max_by(pick => @ranks[pick.fixture])
 }
 
-fn Grouping.weight(self, change: Change) -> (Rank, Int) {
+fn Grouping.weight(self, change: Change) -> Weight {
   match change {
-    :spoil(fixture) => (@ranks[fixture], -1)
-    :switch(pick) => (@ranks[pick.fixture], pick.variant)
+    :spoil(fixture) => Weight { rank: @ranks[fixture], is_switch: false, variant: 0 }
+    :switch(pick) => Weight { rank: @ranks[pick.fixture], is_switch: true, variant: pick.variant }
   }
-}
-
-// A higher rank is replaced less often. No two tie, and a fixture outranks those that depend on it.
-type Rank = Size
-
-// Gives each rank in turn to the fixture that's cheapest to replace, of those that have no unranked
-// one above them. That only holds back a free fixture, since any other costs more than those.
-fn rank_fixtures(catalog: Catalog) -> List<Rank> {
-  costs = switch_costs(catalog)
-  firsts = tiebreaks(catalog)
-  var unranked_users = List.filled(catalog.fixtures.size, 0)
-  for fixture in catalog.fixtures {
-    for needed in fixture.needs { unranked_users[needed] += 1 }
-  }
-
-  keys = List.filled_by(catalog.fixtures.size, id => (costs[id], firsts[id], -id))
-  tops = List.filled_by(keys.size, id => FixtureId(id)).filter(id => unranked_users[id] == 0)
-  var ready = Heap.of(tops, (a, b) => keys[a] < keys[b])
-  var ranks = List.filled(keys.size, Rank(0))
-  for rank in 0..ranks.size {
-    id = ready.pop((a, b) => keys[a] < keys[b]) else panic("a catalog has no cycle")
-    ranks[id] = rank
-    for needed in catalog.fixtures[id].needs {
-      unranked_users[needed] -= 1
-      if unranked_users[needed] == 0 { ready.push(needed, (a, b) => keys[a] < keys[b]) }
-    }
-  }
-
-  ranks
-}
-
-// Of fixtures that cost the same, those that are only spoiled rank lowest, in the order of the
-// first tests to spoil them. Those with several variants follow, in the order of the first tests to
-// use them. That keeps those tests in the order declared.
-fn tiebreaks(catalog: Catalog) -> List<Int> {
-  var firsts = List.filled(catalog.fixtures.size, 0)
-  for index, entry in reverse catalog.tests {
-    for id in entry.spoils { firsts[id] = index }
-    for id in entry.uses {
-      if catalog.fixtures[id].variant_count > 1 { firsts[id] = catalog.tests.size + index }
-    }
-  }
-
-  firsts
 }
 
 // Leaves out the spoiled fixtures that stand on another, since they're replaced anyway.
@@ -167,31 +129,6 @@ fn lowest_spoils(entry: TestEntry, catalog: Catalog) -> List<FixtureId> {
   }
 
   entry.spoils.filter(id => not above.has(id))
-}
-
-// Switching a fixture also replaces the shared fixtures above it, so it costs as much as all of
-// those that some test uses. A fixture that's never switched or spoiled gets -1, so that it
-// holds back none under it.
-fn switch_costs(catalog: Catalog) -> List<i128> {
-  var is_kept = List.filled(catalog.fixtures.size, false)
-  var is_changed = catalog.fixtures.map(fixture => fixture.variant_count > 1)
-  for entry in catalog.tests {
-    for id in entry.uses { is_kept[id] = catalog.fixtures[id].scope is :shared }
-    for id in entry.spoils { is_changed[id] = true }
-  }
-
-  var users = List.filled(catalog.fixtures.size, List<FixtureId>())
-  for id, fixture in catalog.fixtures {
-    if not is_kept[id] { continue }
-    for needed in fixture.needs { users[needed].push(id) }
-  }
-
-  dependents = Dependencies.new(users)
-  var is_marked = List.filled(catalog.fixtures.size, false)
-  List.filled_by(catalog.fixtures.size, id => {
-    if not is_kept[id] or not is_changed[id] { return -1 }
-    dependents.reachable([id], edit is_marked).sum(other => i128(catalog.fixtures[other].cost))
-  })
 }
 
 // How many times a case is in the order or in a batch.
