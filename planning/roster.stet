@@ -29,13 +29,14 @@ pub data User {
   last: StepId,
   case: StepId?,
   demand: DemandId,
-  common: DemandId = no_demand,  // The part of that which many other demands have too.
+  common: DemandId = no_demand,  // A part of that. running/lobby.stet says what it's for.
 }
 
 // Only contested fixtures and their users are listed, so most plans have none.
 pub data Roster {
   resources: List<Resource> = [],
-  demands: List<Demand> = [Demand()],  // Users that demand the same have the same one.
+  // The users' demands and their common parts, once each. Some parts are no user's whole demand.
+  demands: List<Demand> = [Demand()],
   users: List<User> = [],
   by_step: Map<StepId, UserId> = Map(),
 }
@@ -57,7 +58,7 @@ pub fn Roster.demand_at(self, step: StepId) -> DemandId {
   if @user_from(step) is some(id) { @users[id].demand } else { no_demand }
 }
 
-// The part of a step's demand that it first stands in line for.
+// Like `demand_at`, but just the common part.
 pub fn Roster.common_at(self, step: StepId) -> DemandId {
   proved require @is_sound()
   claim never panics

@@ -108,8 +108,7 @@ fn Finder.demand_for(edit self, wanted: List<(ResourceId, Access)>) -> DemandId 
   demand
 }
 
-// Of n demands, a resource is common if more than √n have it. Few resources can be, and any other
-// is in few demands. This only affects how fast the lobby is.
+// Fills in `User.common`, in the way that running/lobby.stet explains.
 fn Finder.find_common_parts(edit self) {
   var counts = List.filled(@roster.resources.size, 0)
   for demand in @roster.demands {

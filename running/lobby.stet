@@ -4,8 +4,14 @@
 // stand in one line, and only its head is tried. A head that's turned away is parked at the door
 // that was shut, until a user of that resource leaves.
 //
-// A fixture for each test would make a line for each. So a step first stands in the line for just
-// the common part of its demand. It only moves to the line for all of it if the rest keeps it out.
+// That isn't enough if each test also has a contested fixture of its own. No two demands are then
+// the same, so every step would be a head, and be tried again whenever a busy fixture had room. So
+// a step first stands in the line for just the common part of its demand, which is `User.common`.
+// It only moves to the line for all of it if the rest keeps it out.
+//
+// Of n demands, a resource is common if more than √n have it. Few resources can be, which keeps the
+// first lines few, and any other resource can only turn a few lines away. Any part of a demand
+// would give the same answers, so that choice only affects speed.
 
 part proofs/lobby
 
@@ -27,30 +33,15 @@ pub type Lobby {
     if @occupancy.roster.user_from(step) is some(id) { @occupancy.presences[id] is :expected }
   }
 
-  // No waiting step is forgotten. It's in one of its lines, whose head is called or parked.
-  claim every step in @waiting {
-    @stands_in(@occupancy.roster.common_at(step), step)
-      or @stands_in(@occupancy.roster.demand_at(step), step)
-  }
-
-  claim every line in 0..@lines.size {
-    every place in @lines[line].items() { place.line == line }
-  }
-
-  claim every line in 0..@lines.size {
-    if @lines[line].peek() is some(head) { @heads.lists(head) }
-  }
-
-  // A head is only parked at a door that its line has to pass, and that's shut or has a call out.
-  claim every door: Door {
-    every head in @heads.parked_at(door) {
-      @occupancy.roster.demands.get(head.line) is some(demand)
-        and demand.get(door.resource) == door.access
-    }
-  }
-
-  claim every door: Door { @occupancy.is_shut(door) or @heads.attends(door) }
+  claim @forgets_no_step() and @parks_rightly()
   claim every method { identical(@occupancy.roster, old @occupancy.roster) }
+
+// What's to be done with a head that has been called.
+type Verdict =
+  | drop            // It's no longer the head of its line.
+  | park(Door)      // This door keeps its whole line out.
+  | move(DemandId)  // Its line may go, but the rest of this demand keeps it out.
+  | let_in
 
 pub fn Lobby.new(take roster: Roster) -> Lobby {
   proved require roster.is_sound()
@@ -78,13 +69,6 @@ pub fn Lobby.add(edit self, step: StepId) {
 
   @waiting.add(step)
   line_up(Place { step, line: @occupancy.roster.common_at(step) }, edit @lines, edit @heads)
-}
-
-fn line_up(place: Place, edit lines: [Heap<Place>], edit heads: Heads) {
-  edit line = lines[place.line]
-  previous = line.peek()
-  line.push(place, is_earlier)
-  if line.peek() is some(head) and previous != head { heads.call(head) }
 }
 
 // Takes a step out without giving it a turn.
@@ -119,11 +103,25 @@ pub fn Lobby.admit(edit self) -> StepId? {
 
   while @heads.has_calls() {
     invariant every step: StepId { @waiting.has(step) == (old @waiting).has(step) }
+    invariant @forgets_no_step()
+    invariant @parks_rightly()
     decreases (@exits_left(), @heads.due_count(@occupancy))
 
-    step = @try_head() else continue
-    if @occupancy.roster.user_from(step) is some(id) { @occupancy.enter(id) }
-    return step
+    head = @heads.next(@occupancy)
+    match judge(head, @lines, @occupancy) {
+      :drop => {}
+      :park(door) => @heads.park(head, door)
+      :move(line) => {
+        leave_line(head, edit @lines, edit @heads)
+        line_up(Place { ..head, line }, edit @lines, edit @heads)
+      }
+      :let_in => {
+        leave_line(head, edit @lines, edit @heads)
+        if not @waiting.swap_remove(head.step) { continue }  // It was withdrawn.
+        if @occupancy.roster.user_from(head.step) is some(id) { @occupancy.enter(id) }
+        return head.step
+      }
+    }
   }
 
   prove every step in @waiting { not @occupancy.has_room(@occupancy.roster.demand_at(step)) } by {
@@ -133,61 +131,52 @@ pub fn Lobby.admit(edit self) -> StepId? {
   none
 }
 
-// Tries the earliest head that has been called. It takes that step out and returns it, or else
-// parks it or moves it to its other line.
-fn Lobby.try_head(edit self) -> StepId? {
-  proved require @heads.has_calls()
+fn judge(head: Place, lines: [Heap<Place>], occupancy: Occupancy) -> Verdict {
+  proved require lines.size == occupancy.roster.demands.size
   claim never panics
-  claim identical(@occupancy, old @occupancy)
-  claim every step: StepId {
-    @waiting.has(step) == (result != step and (old @waiting).has(step))
+  claim (result is :drop) == (lines.get(head.line)?.peek() != head)
+  claim match result {
+    :drop => true
+    :park(door) => occupancy.is_shut(door)
+      and occupancy.roster.demands[head.line].get(door.resource) == door.access
+    :move(line) => line == occupancy.roster.demand_at(head.step) and line != head.line
+    :let_in => occupancy.has_room(occupancy.roster.demand_at(head.step))
   }
 
-  claim if result is some(step) {
-    (old @waiting).has(step) and @occupancy.has_room(@occupancy.roster.demand_at(step))
+  if lines.get(head.line)?.peek() != head { return :drop }
+  if occupancy.obstacle(head.line) is some(door) { return :park(door) }
+
+  demand = occupancy.roster.demand_at(head.step)
+  if head.line != demand and occupancy.obstacle(demand) is not none {
+    :move(demand)
+  } else {
+    :let_in
   }
+}
 
-  claim @exits_left() <= (old self).exits_left()
-  claim @exits_left() < (old self).exits_left()
-    or @heads.due_count(@occupancy) < (old @heads).due_count(@occupancy)
+// Puts a step in a line, and calls it if that makes it the head.
+fn line_up(place: Place, edit lines: [Heap<Place>], edit heads: Heads) {
+  proved require place.line < lines.size
+  claim has_one_more(lines, old lines, place)
+    and calls_new_heads(lines, old lines, heads, old heads)
 
-  head = @heads.next(@occupancy)
-  Place { step, line } = head
-  if @lines.get(line)?.peek() != head { return none }
-  if @occupancy.obstacle(line) is some(door) {
-    @heads.park(head, door)
-    return none
-  }
+  edit line = lines[place.line]
+  previous = line.peek()
+  line.push(place, is_earlier)
+  if line.peek() is some(head) and previous != head { heads.call(head) }
+  proof one_more_place(lines, old lines, place)
+}
 
-  @lines[line].pop(is_earlier)
-  proof one_more_place((old @lines)[line].items(), @lines[line].items(), head, @occupancy.roster)
-  prove exits_in(@lines, @occupancy.roster)
-    == (old self).exits_left() - exits_from(head, @occupancy.roster)
-  prove every at in 0..@lines.size {
-    every other in (old @lines)[at].items() { other == head or @lines[at].items().has(other) }
-  }
+// Takes the head out of its line, and calls the step behind it.
+fn leave_line(head: Place, edit lines: [Heap<Place>], edit heads: Heads) {
+  proved require head.line < lines.size and lines[head.line].peek() == head
+  claim has_one_more(old lines, lines, head) and calls_new_heads(lines, old lines, heads, old heads)
+  claim if lines[head.line].peek() is some(following) { heads.lists(following) }
 
-  if @lines[line].peek() is some(following) { @heads.call(following) }
-  demand = @occupancy.roster.demand_at(step)
-  if line != demand and @occupancy.obstacle(demand) is not none {
-    place = Place { step, line: demand }
-    line_up(place, edit @lines, edit @heads)
-    proof one_more_place(
-      @lines[demand].items(),
-      (old @lines)[demand].items(),
-      place,
-      @occupancy.roster,
-    )
-    prove exits_in(@lines, @occupancy.roster) == (old self).exits_left() - 1
-    prove @lines[demand].items().has(place)
-    prove every at in 0..@lines.size {
-      every other in (old @lines)[at].items() { other == head or @lines[at].items().has(other) }
-    }
-
-    return none
-  }
-
-  if @waiting.swap_remove(step) { step } else { none }
+  edit line = lines[head.line]
+  line.pop(is_earlier)
+  if line.peek() is some(following) { heads.call(following) }
+  proof one_more_place(old lines, lines, head)
 }
 
 // Ends a user's turn, or gives up one that it never had.
@@ -209,6 +198,31 @@ pub fn Lobby.leave(edit self, id: UserId) {
   }
 
   @occupancy.leave(id)
+}
+
+// Whether each waiting step is in one of its lines, whose head is called or parked.
+spec fn Lobby.forgets_no_step(self) -> Bool {
+  (every step in @waiting {
+    @stands_in(@occupancy.roster.common_at(step), step)
+      or @stands_in(@occupancy.roster.demand_at(step), step)
+  })
+    and (every line in 0..@lines.size {
+      every place in @lines[line].items() { place.line == line }
+    })
+    and every line in 0..@lines.size {
+      if @lines[line].peek() is some(head) { @heads.lists(head) }
+    }
+}
+
+// Whether heads are only parked at doors that their lines have to pass, and that are shut or have a
+// call out.
+spec fn Lobby.parks_rightly(self) -> Bool {
+  (every door: Door {
+    every head in @heads.parked_at(door) {
+      @occupancy.roster.demands.get(head.line) is some(demand)
+        and demand.get(door.resource) == door.access
+    }
+  }) and every door: Door { @occupancy.is_shut(door) or @heads.attends(door) }
 }
 
 spec fn Lobby.stands_in(self, line: DemandId, step: StepId) -> Bool {

@@ -34,7 +34,49 @@ spec fn exits_from(place: Place, roster: Roster) -> Int {
   if roster.is_sound() and place.line == roster.demand_at(place.step) { 1 } else { 2 }
 }
 
-proof fn one_more_place(more: [Place], fewer: [Place], place: Place, roster: Roster) {
+// Whether `more` has the places that `fewer` has, and this one too.
+spec fn has_one_more(more: [Heap<Place>], fewer: [Heap<Place>], place: Place) -> Bool {
+  more.size == fewer.size
+    and place.line < more.size
+    and more[place.line].items().has(place)
+    and (every line in 0..more.size {
+      (every other in more[line].items() {
+        (other == place and line == place.line) or fewer[line].items().has(other)
+      }) and every other in fewer[line].items() { more[line].items().has(other) }
+    })
+    and every roster: Roster {
+      exits_in(more, roster) == exits_in(fewer, roster) + exits_from(place, roster)
+    }
+}
+
+// Whether each line has the head that it had, or else one that has been called.
+spec fn calls_new_heads(
+  lines: [Heap<Place>],
+  earlier: [Heap<Place>],
+  heads: Heads,
+  before: Heads,
+) -> Bool {
+  heads.has_only_called(before) and lines.size == earlier.size and every line in 0..lines.size {
+    if lines[line].peek() is some(head) { earlier[line].peek() == head or heads.lists(head) }
+  }
+}
+
+proof fn one_more_place(more: [Heap<Place>], fewer: [Heap<Place>], place: Place) {
+  require more.size == fewer.size, place.line < more.size
+  require every line in 0..more.size { line == place.line or identical(more[line], fewer[line]) }
+  require is_permutation(more[place.line].items(), fewer[place.line].items() + [place])
+  claim has_one_more(more, fewer, place)
+
+  prove identical(more, fewer.with_item_at(place.line, more[place.line]))
+  prove every roster: Roster {
+    exits_of(more[place.line].items(), roster)
+      == exits_of(fewer[place.line].items(), roster) + exits_from(place, roster)
+  } by {
+    one_more_exit(more[place.line].items(), fewer[place.line].items(), place, roster)
+  }
+}
+
+proof fn one_more_exit(more: [Place], fewer: [Place], place: Place, roster: Roster) {
   require is_permutation(more, fewer + [place])
   claim exits_of(more, roster) == exits_of(fewer, roster) + exits_from(place, roster)
 }
