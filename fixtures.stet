@@ -6,20 +6,21 @@
 
 pub module
 
-import ./planning/catalog
+import ./planning/declarations
 import ./planning/instance
 import ./planning/plan
+import ./planning/refusal
 import ./running/run
 import ./running/summary
 
 // What you declare, and why it may be refused.
-pub type Fixture<Param: Copy + Owned> = catalog.Fixture<Param>
-pub type Scope = catalog.Scope
-pub type Cost = catalog.Cost
-pub type Test = catalog.Test
-pub type Refusal = catalog.Refusal
-pub type Need = catalog.Need
-pub type Overflow = catalog.Overflow
+pub type Fixture<Param: Copy + Owned> = declarations.Fixture<Param>
+pub type Scope = declarations.Scope
+pub type Cost = declarations.Cost
+pub type Test = declarations.Test
+pub type Refusal = refusal.Refusal
+pub type Need = refusal.Need
+pub type Overflow = refusal.Overflow
 
 // A plan, and how it describes its steps.
 pub type Plan<Param: Copy + Owned> = plan.Plan<Param>

@@ -1,8 +1,9 @@
 // Rules that span several calls. Nothing runs these functions: each stands for any caller that
 // makes the same calls, and uses the real Plan and Run.
 
-import ./planning/catalog { Fixture, Refusal, Test }
+import ./planning/declarations { Fixture, Test }
 import ./planning/plan { Plan, are_same_names, has_declared_needs, is_plan_of, names_of, steps_of }
+import ./planning/refusal { Refusal }
 import ./running/run { Next, Run, id_of, is_out, plan_of }
 
 // A caller of one run, with the steps that it has been handed and has yet to report.

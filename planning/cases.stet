@@ -2,7 +2,8 @@
 
 part proofs/cases
 
-import ./catalog { Catalog, FixtureId, Overflow, Refusal, TestEntry }
+import ./catalog { Catalog, FixtureId, TestEntry }
+import ./refusal { Overflow, Refusal }
 
 // One of a fixture's variants, by its position in the declaration.
 pub data Pick { fixture: FixtureId, variant: Size }

@@ -1,4 +1,4 @@
-import ./catalog { Fixture, Test }
+import ./declarations { Fixture, Test }
 
 fn expanded(fixtures: [Fixture<Int>], tests: [Test], max_cases: Size = 100) -> List<Text> {
   catalog = Catalog.new(fixtures, tests)

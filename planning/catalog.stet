@@ -1,76 +1,11 @@
-// What the user declares, and the checks that turn it into a catalog with no names left to resolve.
+// The checks that turn declarations into a catalog with no names left to resolve.
 
 part proofs/catalog
 
+import ./declarations { Cost, Fixture, Scope, Test }
 import ./dependencies { Dependencies, are_in_range, inverse, is_order }
 import ./faults { depends_on, fixture_needs, is_cycle, is_declared, is_enough, is_fault }
-
-// A per-test fixture is set up afresh for each test. A shared one is reused while it can be.
-pub type Scope = per_test | shared
-
-// Roughly what one setup and its teardown cost, in any unit that all the fixtures have in common.
-pub type Cost = Int where it >= 0
-
-pub data Fixture<Param: Copy + Owned> {
-  name: Text,
-  needs: List<Text> = [],
-  variants: List<Param> = [],  // With none, the fixture takes no parameter.
-  cost: Cost = 1,
-  scope: Scope = :per_test,
-  limit: Int? = none,  // The most users that it can have at once.
-  late: Bool = false,  // Whether a shared fixture's last teardown waits until the tests are over.
-}
-
-// `alone` and `spoils` name shared fixtures that the test depends on, directly or not.
-pub data Test {
-  name: Text,
-  needs: List<Text> = [],
-  alone: List<Text> = [],   // These have no other user while one of its cases is a user.
-  spoils: List<Text> = [],  // It has these alone too, and no case uses the same setup after it.
-}
-
-// In a cycle, each fixture needs the next, and the last needs the first. A fixture is exclusive to
-// a test that has it alone or spoils it.
-pub type Refusal =
-  | duplicate_fixture(Text)
-  | duplicate_test(Text)
-  | missing_fixture(Need)
-  | cycle(List<Text>)
-  | shared_needs_per_test(Need)
-  | too_many_cases(Overflow)
-  | limit_below_one(Text)
-  | exclusive_missing(Need)
-  | exclusive_per_test(Need)
-  | exclusive_unused(Need)
-  | late_per_test(Text)
-
-// `user` is the test or the fixture that names `fixture`.
-pub data Need { user: Text, fixture: Text }
-
-// Expanding this test's variants would take the plan past `max_cases`.
-pub data Overflow { test_name: Text, max_cases: Size }
-
-Refusal is Shown {
-  fn text(self) -> Text {
-    match self {
-      :duplicate_fixture(name) => "two fixtures are named {name}"
-      :duplicate_test(name) => "two tests are named {name}"
-      :missing_fixture(need) => "{need.user} needs {need.fixture}, but no fixture has that name"
-      :cycle(names) => "fixtures need each other: {(names + names.first_items(1)).join(" -> ")}"
-      :shared_needs_per_test(need) => "{need.user} is shared, but needs per-test {need.fixture}"
-      :too_many_cases(over) => "{over.test_name} takes the plan past max_cases, {over.max_cases}"
-      :limit_below_one(name) => "{name} has a limit below 1"
-      :exclusive_missing(need) => not_exclusive(need, "no fixture has that name")
-      :exclusive_per_test(need) => not_exclusive(need, "that fixture is per-test")
-      :exclusive_unused(need) => not_exclusive(need, "it doesn't depend on that fixture")
-      :late_per_test(name) => "{name} is per-test, but only a shared fixture can be late"
-    }
-  }
-}
-
-fn not_exclusive(need: Need, reason: Str) -> Text {
-  "{need.user} can't spoil {need.fixture} or have it alone, as {reason}"
-}
+import ./refusal { Need, Refusal }
 
 // A fixture is known by its position in a catalog.
 pub type FixtureId = Size

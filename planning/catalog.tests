@@ -56,13 +56,6 @@ test "a name can't be used twice, except by a test and a fixture" {
   expect Catalog.new([per_test("a")], [Test { name: "a", needs: ["a"] }]) succeeds
 }
 
-test "a refusal names what has to change" {
-  need = Need { user: "server", fixture: "folder" }
-  expect "{Refusal.cycle(["a", "b"])}" == "fixtures need each other: a -> b -> a"
-  expect "{Refusal.missing_fixture(need)}" == "server needs folder, but no fixture has that name"
-  expect "{Refusal.shared_needs_per_test(need)}" == "server is shared, but needs per-test folder"
-}
-
 // Every graph on three fixtures, with every choice of scopes. Three rounds of admitting the
 // fixtures whose needs have been admitted get through them all unless there's a cycle.
 test "three fixtures are accepted exactly when they have no cycle and no scope is wrong" {

@@ -1,7 +1,8 @@
 // What's wrong with a set of declarations, in the words of SPEC.md. Only claims use this, and it
 // shares no code with the checks that they're about.
 
-import ./catalog { Fixture, Need, Refusal, Test }
+import ./declarations { Fixture, Test }
+import ./refusal { Need, Refusal }
 
 // Whether the declarations really have the fault that a refusal names.
 pub spec fn is_fault<Param: Copy + Owned>(

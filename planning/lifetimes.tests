@@ -1,4 +1,4 @@
-import ./catalog { Fixture, Test }
+import ./declarations { Fixture, Test }
 
 test "a fixture isn't reused if the one under it was replaced in between" {
   fixtures: List<Fixture<Int>> = [

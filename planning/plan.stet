@@ -3,11 +3,13 @@
 part proofs/plan
 
 import ./cases { Case, expand, is_case }
-import ./catalog { Catalog, Fixture, Refusal, Test }
+import ./catalog { Catalog }
+import ./declarations { Fixture, Test }
 import ./faults { fixture_needs, is_fault }
 import ./grouping { group }
 import ./instance { Action, Choice, Instance }
 import ./layout { Layout, StepId }
+import ./refusal { Refusal }
 import ./roster { Roster }
 import ./steps { Steps, lay_out }
 import ./users { find_users }

@@ -1,5 +1,5 @@
 import ./cases { expand }
-import ./catalog { Fixture, Test }
+import ./declarations { Fixture, Test }
 import ./layout { Layout }
 import ./steps { lay_out }
 
