@@ -26,16 +26,13 @@ pub data TestEntry {
   name: Text,
   needs: List<FixtureId>,
   uses: List<FixtureId>,
-  alone: List<FixtureId>,
-  spoils: List<FixtureId>,
+  alone: List<FixtureId> = [],
+  spoils: List<FixtureId> = [],
 }
 
 // The fixtures are in an order that they can be set up in, with the shared ones first.
 pub type Catalog { pub readonly fixtures: List<FixtureEntry>, pub readonly tests: List<TestEntry> }
-  claim @fixtures.all_distinct(entry => entry.name)
-  claim every id, entry in @fixtures {
-    every needed in entry.needs { needed < id }
-  }
+  claim are_in_order(@fixtures)
   claim every entry in @tests { has_right_uses(entry, @fixtures) }
 
 // Checks every declaration, including the fixtures that no test needs.
@@ -47,10 +44,20 @@ pub fn Catalog.new<Param: Copy + Owned>(fixtures: [Fixture<Param>], tests: [Test
 
   claim if succeeds { result.describes(fixtures, tests) }
 
+  // Of several faults, the one that's checked first is reported.
   positions = positions_by_name(fixtures)
   needs = checked_needs(fixtures, positions)
-  wanted = tests.flat_map(user => user.needs.filter_map(name => positions.get(name)))
-  order = setup_order(fixtures, needs, wanted)
+  dependencies = Dependencies.new(copy needs)
+  any_order = checked_order(fixtures, dependencies)
+  test_needs = checked_test_needs(tests, positions)
+  check_limits(fixtures)
+  check_late_marks(fixtures)
+
+  // A fixture that no test depends on has no say in the others' order. The sort is stable and no
+  // shared fixture needs a per-test one, so dependencies stay first.
+  order = dependencies.put_first(test_needs.join([]), any_order)
+    .sorted_by(position => fixtures[position].scope is :per_test)
+  prove is_order(order, needs)
   ids = inverse(order)
   prove every names: List<Text> { not is_cycle(names, fixtures) } by {
     order_rules_out_cycle(names, fixtures, positions, needs, order, ids)
@@ -67,11 +74,10 @@ pub fn Catalog.new<Param: Copy + Owned>(fixtures: [Fixture<Param>], tests: [Test
     late: fixtures[position].late,
   })
 
-  catalog = Catalog { tests: test_entries(tests, entries, positions, ids), fixtures: entries }
-  check_limits(fixtures)
-  check_late_marks(fixtures)
-  check_exclusives(catalog, fixtures, tests, positions)
-  catalog
+  Catalog {
+    tests: test_entries(tests, test_needs, fixtures, entries, positions, ids),
+    fixtures: entries,
+  }
 }
 
 // The fixtures that users may have to take turns on.
@@ -146,14 +152,7 @@ fn resolve(user: Str, needs: [Text], positions: Map<Text, Size>) -> List<Size> {
       and not positions.has(need.fixture)
   }
 
-  claim if succeeds {
-    (every name in needs {
-      positions.get(name) is some(position) and result.has(position)
-    })
-      and every position in result {
-        any name in needs { positions.get(name) == position }
-      }
-  }
+  claim if succeeds { are_positions_of(result, needs, positions) }
 
   var found = Set<Size>()
   for name in needs {
@@ -163,35 +162,23 @@ fn resolve(user: Str, needs: [Text], positions: Map<Text, Size>) -> List<Size> {
   found.keys()
 }
 
-// Returns the fixtures' positions, each after those of the fixtures that it needs. `wanted` has
-// those that tests need, and a fixture that no test depends on has no say in the others' order.
-fn setup_order<Param: Copy + Owned>(
+// Returns the fixtures' positions, each after those of the fixtures that it needs.
+fn checked_order<Param: Copy + Owned>(
   fixtures: [Fixture<Param>],
-  needs: [List<Size>],
-  wanted: [Size],
+  dependencies: Dependencies,
 ) -> List<Size> {
-  proved require needs.size == fixtures.size and are_needs_of(needs, fixtures)
+  proved require dependencies.needs.size == fixtures.size,
+    are_needs_of(dependencies.needs, fixtures)
   claim if fails refusal { refusal is :cycle(names) and is_cycle(names, fixtures) }
-  claim if succeeds { is_order(result, needs) }
+  claim if succeeds { is_order(result, dependencies.needs) }
 
-  order = Dependencies.new(copy needs).order_for(wanted) catch cycle {
+  dependencies.order() catch cycle {
     fail Refusal.cycle(cycle.nodes.map(position => fixtures[position].name))
   }
-
-  // The sort is stable and no shared fixture needs a per-test one, so dependencies stay first.
-  order.sorted_by(position => fixtures[position].scope is :per_test)
 }
 
-fn test_entries(
-  tests: [Test],
-  fixtures: [FixtureEntry],
-  positions: Map<Text, Size>,
-  ids: [FixtureId],
-) -> List<TestEntry> {
-  proved require every name, at in positions {
-    at < ids.size and ids[at] < fixtures.size and fixtures[ids[at]].name == name
-  }
-
+// Returns the positions of the fixtures that each test needs.
+fn checked_test_needs(tests: [Test], positions: Map<Text, Size>) -> List<List<Size>> {
   claim if fails refusal {
     match refusal {
       :duplicate_test(_) => is_fault<Int>(refusal, [], tests)
@@ -202,44 +189,87 @@ fn test_entries(
   }
 
   claim if succeeds {
-    tests.all_distinct(user => user.name) and every user in tests {
-      every name in user.needs { positions.has(name) }
-    }
+    tests.all_distinct(user => user.name)
+      and result.size == tests.size
+      and every at, user in tests { are_positions_of(result[at], user.needs, positions) }
   }
 
-  claim if succeeds {
-    result.size == tests.size and every at in 0..tests.size {
-      has_right_uses(result[at], fixtures) and is_entry_of(result[at], tests[at], fixtures)
-    }
-  }
-
-  dependencies = Dependencies.new(fixtures.map(fixture => fixture.needs))
-  var entries = List<TestEntry>(), names = Set<Text>()
-  var is_marked = List.filled(fixtures.size, false)
-  for done, declared in tests {
+  var needs = List<List<Size>>(), names = Set<Text>()
+  for done, user in tests {
     invariant every name in names {
       any at in 0..done { tests[at].name == name }
     }
 
-    invariant entries.size == done and every at in 0..done {
-      has_right_uses(entries[at], fixtures) and is_entry_of(entries[at], tests[at], fixtures)
-    }
+    invariant needs.size == done
+      and every at in 0..done { are_positions_of(needs[at], tests[at].needs, positions) }
 
-    if not names.add(declared.name) { fail Refusal.duplicate_test(declared.name) }
-    needs = resolve(declared.name, declared.needs, positions).map(position => ids[position])
-    uses = dependencies.reachable(needs, edit is_marked).sorted()
-    alone = named_among(uses, declared.alone, fixtures)
-    spoils = named_among(uses, declared.spoils, fixtures)
-    entries.push(TestEntry { name: declared.name, needs, uses, alone, spoils })
+    if not names.add(user.name) { fail Refusal.duplicate_test(user.name) }
+    needs.push(resolve(user.name, user.needs, positions))
   }
 
-  entries
+  needs
 }
 
-fn named_among(ids: [FixtureId], names: [Text], fixtures: [FixtureEntry]) -> List<FixtureId> {
-  if names.is_empty() { return [] }
-  wanted = Set.of(names)
-  ids.filter(id => wanted.has(fixtures[id].name))
+// `alone` and `spoils` are checked here, since that has to wait until a test's uses are known.
+fn test_entries<Param: Copy + Owned>(
+  tests: [Test],
+  test_needs: [List<Size>],
+  fixtures: [Fixture<Param>],
+  entries: [FixtureEntry],
+  positions: Map<Text, Size>,
+  ids: [FixtureId],
+) -> List<TestEntry> {
+  proved require is_index(positions, fixtures),
+    are_entries_of(entries, fixtures),
+    are_in_order(entries)
+  proved require every name, at in positions {
+    at < ids.size and ids[at] < entries.size and entries[ids[at]].name == name
+  }
+
+  proved require test_needs.size == tests.size
+    and every at, user in tests { are_positions_of(test_needs[at], user.needs, positions) }
+
+  claim if fails refusal { is_fault(refusal, fixtures, tests) }
+  claim if succeeds {
+    result.size == tests.size and every at, user in tests {
+      has_right_uses(result[at], entries)
+        and is_entry_of(result[at], user, entries)
+        and has_sound_exclusives(user, fixtures)
+    }
+  }
+
+  dependencies = Dependencies.new(entries.map(entry => entry.needs))
+  var found = List<TestEntry>(), is_marked = List.filled(entries.size, false)
+  for done, user in tests {
+    invariant found.size == done and every at in 0..done {
+      has_right_uses(found[at], entries)
+        and is_entry_of(found[at], tests[at], entries)
+        and has_sound_exclusives(tests[at], fixtures)
+    }
+
+    needs = test_needs[done].map(position => ids[position])
+    uses = dependencies.reachable(needs, edit is_marked).sorted()
+    var entry = TestEntry { name: user.name, needs, uses }
+    if not user.alone.is_empty() or not user.spoils.is_empty() {
+      names = entry.uses.map(id => entries[id].name)
+      proof uses_are_dependencies(names, entry, user, entries, fixtures)
+      used = Set.of(names)
+      entry.alone = to_ids(checked_exclusives(user, user.alone, used, fixtures, positions), ids)
+      entry.spoils = to_ids(checked_exclusives(user, user.spoils, used, fixtures, positions), ids)
+    }
+
+    found.push(entry)
+  }
+
+  found
+}
+
+// Returns the fixtures at these positions, once each and in the catalog's order.
+fn to_ids(positions: [Size], ids: [FixtureId]) -> List<FixtureId> {
+  var found = positions.map(position => ids[position])
+  found.sort()
+  found.dedup()
+  found
 }
 
 fn check_limits<Param: Copy + Owned>(fixtures: [Fixture<Param>]) {
@@ -272,56 +302,35 @@ fn check_late_marks<Param: Copy + Owned>(fixtures: [Fixture<Param>]) {
   }
 }
 
-// A test can only spoil, or have alone, a shared fixture that it depends on.
-fn check_exclusives<Param: Copy + Owned>(
-  catalog: Catalog,
-  fixtures: [Fixture<Param>],
-  tests: [Test],
-  positions: Map<Text, Size>,
-) {
-  proved require catalog.describes(fixtures, tests), is_index(positions, fixtures)
-  claim if fails refusal { is_fault(refusal, fixtures, tests) }
-  claim if succeeds {
-    every refusal: Refusal {
-      not is_about_exclusive(refusal) or not is_fault(refusal, fixtures, tests)
-    }
-  }
-
-  for at, declared in tests {
-    invariant every user in tests[..at] {
-      (every name in user.alone { may_be_exclusive(name, user, fixtures) })
-        and every name in user.spoils { may_be_exclusive(name, user, fixtures) }
-    }
-
-    if declared.alone.is_empty() and declared.spoils.is_empty() { continue }
-    used = catalog.tests[at].uses.map(id => catalog.fixtures[id].name)
-    proof uses_are_dependencies(used, at, catalog, fixtures, tests)
-    check_exclusives_of(declared, Set.of(used), fixtures, positions)
-  }
-}
-
-fn check_exclusives_of<Param: Copy + Owned>(
+// Returns the positions of the fixtures that a test lists in `alone` or in `spoils`. Each has to be
+// shared, and among those that it depends on, which are `used`.
+fn checked_exclusives<Param: Copy + Owned>(
   user: Test,
+  names: [Text],
   used: Set<Text>,
   fixtures: [Fixture<Param>],
   positions: Map<Text, Size>,
-) {
-  proved require is_index(positions, fixtures)
+) -> List<Size> {
+  proved require is_index(positions, fixtures), names == user.alone or names == user.spoils
   proved require every name: Text { used.has(name) == depends_on(user, name, fixtures) }
   claim if fails refusal {
     is_about_exclusive(refusal) and is_fault(refusal, fixtures, [user])
   }
 
   claim if succeeds {
-    every name in user.alone + user.spoils { may_be_exclusive(name, user, fixtures) }
+    every name in names { may_be_exclusive(name, user, fixtures) }
   }
 
-  for name in user.alone + user.spoils {
+  var found = List<Size>()
+  for name in names {
     need = Need { user: user.name, fixture: name }
     position = positions.get(name) else fail Refusal.exclusive_missing(need)
     if fixtures[position].scope is :per_test { fail Refusal.exclusive_per_test(need) }
     if not used.has(name) { fail Refusal.exclusive_unused(need) }
+    found.push(position)
   }
+
+  found
 }
 
 // Whether the catalog has these declarations and no others, each with just the needs it listed.
@@ -330,18 +339,32 @@ pub spec fn Catalog.describes<Param: Copy + Owned>(
   fixtures: [Fixture<Param>],
   tests: [Test],
 ) -> Bool {
-  @fixtures.size == fixtures.size
-    and fixtures.all_distinct(fixture => fixture.name)
+  are_entries_of(@fixtures, fixtures)
     and @tests.size == tests.size
-    and (every at in 0..tests.size { is_entry_of(@tests[at], tests[at], @fixtures) })
-    and every entry in @fixtures {
+    and every at in 0..tests.size { is_entry_of(@tests[at], tests[at], @fixtures) }
+}
+
+pub spec fn are_entries_of<Param: Copy + Owned>(
+  entries: [FixtureEntry],
+  fixtures: [Fixture<Param>],
+) -> Bool {
+  entries.size == fixtures.size
+    and fixtures.all_distinct(fixture => fixture.name)
+    and every entry in entries {
       fixtures.get(entry.position) is some(declared)
         and entry.name == declared.name
         and entry.scope == declared.scope
         and entry.cost == declared.cost
         and entry.variant_count == declared.variants.size
-        and are_named(entry.needs, declared.needs, @fixtures)
+        and are_named(entry.needs, declared.needs, entries)
     }
+}
+
+// Whether each fixture is there once, after those that it needs.
+pub spec fn are_in_order(entries: [FixtureEntry]) -> Bool {
+  entries.all_distinct(entry => entry.name) and every id, entry in entries {
+    every needed in entry.needs { needed < id }
+  }
 }
 
 pub spec fn is_entry_of(entry: TestEntry, declared: Test, fixtures: [FixtureEntry]) -> Bool {

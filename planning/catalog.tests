@@ -56,6 +56,20 @@ test "a name can't be used twice, except by a test and a fixture" {
   expect Catalog.new([per_test("a")], [Test { name: "a", needs: ["a"] }]) succeeds
 }
 
+test "of several faults, the one that's checked first is reported" {
+  var fixtures = [per_test("a", ["a"]), Fixture<Int> { name: "b", limit: 0, late: true }]
+  var tests = [Test { name: "t", alone: ["x"], spoils: ["y"] }, Test { name: "u", needs: ["z"] }]
+  expect Catalog.new(fixtures, tests) fails :cycle(_)
+  fixtures[0].needs = []
+  expect Catalog.new(fixtures, tests) fails :missing_fixture(_)
+  tests[1].needs = []
+  expect Catalog.new(fixtures, tests) fails :limit_below_one(_)
+  fixtures[1].limit = none
+  expect Catalog.new(fixtures, tests) fails :late_per_test(_)
+  fixtures[1].late = false
+  expect Catalog.new(fixtures, tests) fails :exclusive_missing(Need { user: "t", fixture: "x" })
+}
+
 // Every graph on three fixtures, with every choice of scopes. Three rounds of admitting the
 // fixtures whose needs have been admitted get through them all unless there's a cycle.
 test "three fixtures are accepted exactly when they have no cycle and no scope is wrong" {

@@ -61,19 +61,23 @@ pub fn Dependencies.order(self) -> List<Size> fails Cycle {
   nodes
 }
 
-// Like `order`, but the starts and all that they lead to come first, in the order that they would
-// have if there were no other nodes.
-pub fn Dependencies.order_for(self, starts: [Size]) -> List<Size> fails Cycle {
-  claim if succeeds { is_order(result, @needs) }
-  claim if fails Cycle { nodes } { is_ring(nodes, @needs) }
+// Rearranges an order so that the starts and all that they lead to come first, in the order that
+// they would have if there were no other nodes.
+//
+// Picking them out of `order` wouldn't do, since any other node brings its needs forward there. So
+// they're ordered in a second graph, in which the others need nothing. That one can't stand in for
+// the first, since it has lost the other nodes' order and their cycles.
+pub fn Dependencies.put_first(self, starts: [Size], order: [Size]) -> List<Size> {
+  proved require is_order(order, @needs)
+  claim is_order(result, @needs)
 
-  all = @order()
   var is_marked = List.filled(@needs.size, false)
   reached = Set.of(@reachable(starts, edit is_marked))
   own_needs =
     List.filled_by(@needs.size, node => if reached.has(node) { copy @needs[node] } else { [] })
-  places = inverse(Dependencies.new(own_needs).order())
-  all.sorted_by(node => if reached.has(node) { places[node] } else { places.size })
+  own_order = Dependencies.new(own_needs).order() catch _ { panic("fewer needs make no new cycle") }
+  places = inverse(own_order)
+  order.sorted_by(node => if reached.has(node) { places[node] } else { places.size })
 }
 
 // Returns where each number comes in the order.

@@ -5,7 +5,7 @@ test "a node comes after those that it needs" {
 test "a node that the starts don't lead to comes last, and doesn't bring its needs forward" {
   dependencies = Dependencies.new([[2], [], [], [1, 2]])
   expect dependencies.order() == [2, 0, 1, 3]
-  expect dependencies.order_for([3]) == [1, 2, 3, 0]
+  expect dependencies.put_first([3], dependencies.order()) == [1, 2, 3, 0]
 }
 
 test "a cycle is given in order, without the nodes that only lead to it" {

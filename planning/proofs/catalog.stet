@@ -25,6 +25,16 @@ spec fn are_needs_of<Param: Copy + Owned>(rows: [List<Size>], fixtures: [Fixture
   }
 }
 
+// Whether these are the positions of the named fixtures, with none missing and none extra.
+spec fn are_positions_of(found: [Size], names: [Text], positions: Map<Text, Size>) -> Bool {
+  (every name in names {
+    positions.get(name) is some(position) and found.has(position)
+  })
+    and every position in found {
+      any name in names { positions.get(name) == position }
+    }
+}
+
 // Each fixture of a cycle would come before the one that needs it, and so before itself.
 proof fn order_rules_out_cycle<Param: Copy + Owned>(
   names: [Text],
@@ -67,44 +77,49 @@ spec fn may_be_exclusive<Param: Copy + Owned>(
     and every fixture in fixtures { fixture.name != name or fixture.scope is :shared }
 }
 
+spec fn has_sound_exclusives<Param: Copy + Owned>(user: Test, fixtures: [Fixture<Param>]) -> Bool {
+  (every name in user.alone { may_be_exclusive(name, user, fixtures) })
+    and every name in user.spoils { may_be_exclusive(name, user, fixtures) }
+}
+
 // What a test uses is enough for it, and anything that's enough for it has all that it uses.
 proof fn uses_are_dependencies<Param: Copy + Owned>(
   used: List<Text>,
-  index: Size,
-  catalog: Catalog,
+  entry: TestEntry,
+  user: Test,
+  entries: [FixtureEntry],
   fixtures: [Fixture<Param>],
-  tests: [Test],
 ) {
-  require catalog.describes(fixtures, tests), index < tests.size
-  require used == catalog.tests[index].uses.map(id => catalog.fixtures[id].name)
-  claim every name: Text { used.has(name) == depends_on(tests[index], name, fixtures) }
+  require are_entries_of(entries, fixtures), are_in_order(entries)
+  require is_entry_of(entry, user, entries), has_right_uses(entry, entries)
+  require used == entry.uses.map(id => entries[id].name)
+  claim every name: Text { used.has(name) == depends_on(user, name, fixtures) }
 
-  prove is_enough(used, tests[index], fixtures)
+  prove is_enough(used, user, fixtures)
   prove every names: List<Text> {
-    if is_enough(names, tests[index], fixtures) {
+    if is_enough(names, user, fixtures) {
       every name in used { names.has(name) }
     }
   } by {
-    enough_has_uses(names, 0, index, catalog, fixtures, tests)
+    enough_has_uses(names, 0, entry, user, entries, fixtures)
   }
 }
 
 proof fn enough_has_uses<Param: Copy + Owned>(
   names: [Text],
   lowest: Int,
-  index: Size,
-  catalog: Catalog,
+  entry: TestEntry,
+  user: Test,
+  entries: [FixtureEntry],
   fixtures: [Fixture<Param>],
-  tests: [Test],
 ) {
-  require catalog.describes(fixtures, tests), index < tests.size
-  require is_enough(names, tests[index], fixtures), 0 <= lowest <= fixtures.size
+  require are_entries_of(entries, fixtures), are_in_order(entries)
+  require is_entry_of(entry, user, entries), has_right_uses(entry, entries)
+  require is_enough(names, user, fixtures), 0 <= lowest <= fixtures.size
   decreases fixtures.size - lowest
-  claim every id in catalog.tests[index].uses {
-    id < lowest or names.has(catalog.fixtures[id].name)
-  }
+  claim every id in entry.uses { id < lowest or names.has(entries[id].name) }
 
   if lowest < fixtures.size {
-    enough_has_uses(names, lowest + 1, index, catalog, fixtures, tests)
+    enough_has_uses(names, lowest + 1, entry, user, entries, fixtures)
   }
 }
