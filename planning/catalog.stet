@@ -1,11 +1,15 @@
-// The checks that turn declarations into a catalog with no names left to resolve.
+// The declarations once they've been checked, with no names left to resolve.
 
 part proofs/catalog
 
+import ./checks {
+  are_needs_of, are_positions_of, check_late_marks, check_limits, checked_exclusives, checked_needs,
+  checked_order, checked_test_needs, is_index, may_be_exclusive, positions_by_name,
+}
 import ./declarations { Cost, Fixture, Scope, Test }
-import ./dependencies { Dependencies, are_in_range, inverse, is_order }
-import ./faults { depends_on, fixture_needs, is_cycle, is_declared, is_enough, is_fault }
-import ./refusal { Need, Refusal }
+import ./dependencies { Dependencies, inverse, is_order }
+import ./faults { depends_on, is_cycle, is_enough, is_fault }
+import ./refusal { Refusal }
 
 // A fixture is known by its position in a catalog.
 pub type FixtureId = Size
@@ -95,121 +99,6 @@ pub fn Catalog.contested(self) -> Set<FixtureId> {
   contested
 }
 
-fn positions_by_name<Param: Copy + Owned>(fixtures: [Fixture<Param>]) -> Map<Text, Size> {
-  claim if fails refusal {
-    refusal is :duplicate_fixture(_) and is_fault(refusal, fixtures, [])
-  }
-
-  claim if succeeds { is_index(result, fixtures) }
-
-  var positions = Map<Text, Size>()
-  for position, fixture in fixtures {
-    invariant is_index(positions, fixtures[..position])
-
-    if positions.has(fixture.name) { fail Refusal.duplicate_fixture(fixture.name) }
-    positions[fixture.name] = position
-  }
-
-  positions
-}
-
-// Returns the positions of the fixtures that each fixture needs.
-fn checked_needs<Param: Copy + Owned>(
-  fixtures: [Fixture<Param>],
-  positions: Map<Text, Size>,
-) -> List<List<Size>> {
-  proved require is_index(positions, fixtures)
-  claim if fails refusal {
-    refusal is :missing_fixture(_) | :shared_needs_per_test(_) and is_fault(refusal, fixtures, [])
-  }
-
-  claim if succeeds {
-    result.size == fixtures.size and are_needs_of(result, fixtures)
-  }
-
-  var needs = List<List<Size>>()
-  for fixture in fixtures {
-    needed = resolve(fixture.name, fixture.needs, positions)
-    if fixture.scope is :shared
-        and needed.first_where(position => fixtures[position].scope is :per_test)
-          is some(position) {
-      need = Need { user: fixture.name, fixture: fixtures[position].name }
-      fail Refusal.shared_needs_per_test(need)
-    }
-
-    needs.push(needed)
-  }
-
-  needs
-}
-
-// A name that's listed twice counts once.
-fn resolve(user: Str, needs: [Text], positions: Map<Text, Size>) -> List<Size> {
-  claim if fails refusal {
-    refusal is :missing_fixture(need)
-      and need.user == user
-      and needs.has(need.fixture)
-      and not positions.has(need.fixture)
-  }
-
-  claim if succeeds { are_positions_of(result, needs, positions) }
-
-  var found = Set<Size>()
-  for name in needs {
-    found.add(positions.get(name) else fail Refusal.missing_fixture(Need { user, fixture: name }))
-  }
-
-  found.keys()
-}
-
-// Returns the fixtures' positions, each after those of the fixtures that it needs.
-fn checked_order<Param: Copy + Owned>(
-  fixtures: [Fixture<Param>],
-  dependencies: Dependencies,
-) -> List<Size> {
-  proved require dependencies.needs.size == fixtures.size,
-    are_needs_of(dependencies.needs, fixtures)
-  claim if fails refusal { refusal is :cycle(names) and is_cycle(names, fixtures) }
-  claim if succeeds { is_order(result, dependencies.needs) }
-
-  dependencies.order() catch cycle {
-    fail Refusal.cycle(cycle.nodes.map(position => fixtures[position].name))
-  }
-}
-
-// Returns the positions of the fixtures that each test needs.
-fn checked_test_needs(tests: [Test], positions: Map<Text, Size>) -> List<List<Size>> {
-  claim if fails refusal {
-    match refusal {
-      :duplicate_test(_) => is_fault<Int>(refusal, [], tests)
-      :missing_fixture(need) => not positions.has(need.fixture)
-        and any user in tests { user.name == need.user and user.needs.has(need.fixture) }
-      else => false
-    }
-  }
-
-  claim if succeeds {
-    tests.all_distinct(user => user.name)
-      and result.size == tests.size
-      and every at, user in tests { are_positions_of(result[at], user.needs, positions) }
-  }
-
-  var needs = List<List<Size>>(), names = Set<Text>()
-  for done, user in tests {
-    invariant every name in names {
-      any at in 0..done { tests[at].name == name }
-    }
-
-    invariant needs.size == done
-      and every at in 0..done { are_positions_of(needs[at], tests[at].needs, positions) }
-
-    if not names.add(user.name) { fail Refusal.duplicate_test(user.name) }
-    needs.push(resolve(user.name, user.needs, positions))
-  }
-
-  needs
-}
-
 // `alone` and `spoils` are checked here, since that has to wait until a test's uses are known.
 fn test_entries<Param: Copy + Owned>(
   tests: [Test],
@@ -269,67 +158,6 @@ fn to_ids(positions: [Size], ids: [FixtureId]) -> List<FixtureId> {
   var found = positions.map(position => ids[position])
   found.sort()
   found.dedup()
-  found
-}
-
-fn check_limits<Param: Copy + Owned>(fixtures: [Fixture<Param>]) {
-  claim if fails refusal {
-    refusal is :limit_below_one(_) and is_fault(refusal, fixtures, [])
-  }
-
-  claim if succeeds {
-    every fixture in fixtures {
-      if fixture.limit is some(limit) { limit >= 1 }
-    }
-  }
-
-  for fixture in fixtures {
-    if fixture.limit is some(limit) and limit < 1 { fail Refusal.limit_below_one(fixture.name) }
-  }
-}
-
-fn check_late_marks<Param: Copy + Owned>(fixtures: [Fixture<Param>]) {
-  claim if fails refusal {
-    refusal is :late_per_test(_) and is_fault(refusal, fixtures, [])
-  }
-
-  claim if succeeds {
-    every fixture in fixtures { not fixture.late or fixture.scope is :shared }
-  }
-
-  for fixture in fixtures {
-    if fixture.late and fixture.scope is :per_test { fail Refusal.late_per_test(fixture.name) }
-  }
-}
-
-// Returns the positions of the fixtures that a test lists in `alone` or in `spoils`. Each has to be
-// shared, and among those that it depends on, which are `used`.
-fn checked_exclusives<Param: Copy + Owned>(
-  user: Test,
-  names: [Text],
-  used: Set<Text>,
-  fixtures: [Fixture<Param>],
-  positions: Map<Text, Size>,
-) -> List<Size> {
-  proved require is_index(positions, fixtures), names == user.alone or names == user.spoils
-  proved require every name: Text { used.has(name) == depends_on(user, name, fixtures) }
-  claim if fails refusal {
-    is_about_exclusive(refusal) and is_fault(refusal, fixtures, [user])
-  }
-
-  claim if succeeds {
-    every name in names { may_be_exclusive(name, user, fixtures) }
-  }
-
-  var found = List<Size>()
-  for name in names {
-    need = Need { user: user.name, fixture: name }
-    position = positions.get(name) else fail Refusal.exclusive_missing(need)
-    if fixtures[position].scope is :per_test { fail Refusal.exclusive_per_test(need) }
-    if not used.has(name) { fail Refusal.exclusive_unused(need) }
-    found.push(position)
-  }
-
   found
 }
 

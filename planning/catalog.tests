@@ -1,4 +1,5 @@
 import ../tests/declaring { shared_fixture }
+import ./refusal { Need }
 
 fn per_test(name: Str, take needs: List<Text> = []) -> Fixture<Int> { Fixture { name, needs } }
 

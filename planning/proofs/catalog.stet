@@ -2,39 +2,6 @@
 
 part of catalog
 
-// Whether `positions` finds each fixture by its name, and has no other names.
-spec fn is_index<Param: Copy + Owned>(
-  positions: Map<Text, Size>,
-  fixtures: [Fixture<Param>],
-) -> Bool {
-  (every at, fixture in fixtures { positions.get(fixture.name) == at })
-    and every name, at in positions { at < fixtures.size and fixtures[at].name == name }
-}
-
-// Whether each row has the positions of just the fixtures that were listed, in a scope that fits.
-spec fn are_needs_of<Param: Copy + Owned>(rows: [List<Size>], fixtures: [Fixture<Param>]) -> Bool {
-  rows.size <= fixtures.size and every user in 0..rows.size {
-    (every name in fixtures[user].needs {
-      any at in rows[user] { at < fixtures.size and fixtures[at].name == name }
-    })
-      and every at in rows[user] {
-        at < fixtures.size
-          and fixtures[user].needs.has(fixtures[at].name)
-          and (fixtures[user].scope is :per_test or fixtures[at].scope is :shared)
-      }
-  }
-}
-
-// Whether these are the positions of the named fixtures, with none missing and none extra.
-spec fn are_positions_of(found: [Size], names: [Text], positions: Map<Text, Size>) -> Bool {
-  (every name in names {
-    positions.get(name) is some(position) and found.has(position)
-  })
-    and every position in found {
-      any name in names { positions.get(name) == position }
-    }
-}
-
 // Each fixture of a cycle would come before the one that needs it, and so before itself.
 proof fn order_rules_out_cycle<Param: Copy + Owned>(
   names: [Text],
@@ -61,20 +28,6 @@ proof fn falls(ranks: [Int], last: Int) {
   claim ranks[last] <= ranks[0]
 
   if last > 0 { falls(ranks, last - 1) }
-}
-
-spec fn is_about_exclusive(refusal: Refusal) -> Bool {
-  refusal is :exclusive_missing(_) | :exclusive_per_test(_) | :exclusive_unused(_)
-}
-
-spec fn may_be_exclusive<Param: Copy + Owned>(
-  name: Text,
-  user: Test,
-  fixtures: [Fixture<Param>],
-) -> Bool {
-  is_declared(name, fixtures)
-    and depends_on(user, name, fixtures)
-    and every fixture in fixtures { fixture.name != name or fixture.scope is :shared }
 }
 
 spec fn has_sound_exclusives<Param: Copy + Owned>(user: Test, fixtures: [Fixture<Param>]) -> Bool {
