@@ -1,7 +1,22 @@
 # fixtures
-Plans and tracks the setup and teardown of test fixtures. You declare fixtures and tests. The package expands their variants, and groups the tests so that costly setups are shared. It then hands out setup, test and teardown steps, which you perform and report. It does no input or output itself, and the types of parameters, values and errors are yours.
+This Stet package is for programs that run tests. It plans and tracks the setup and teardown of *fixtures*, the things that tests need, such as a seeded database or a calibrated instrument. It orders the tests so that they share costly setups, and sees that whatever was set up is torn down, even if steps fail or you cancel the run.
 
-Add it to a Stet project with `stet add PATH_TO_THIS_FOLDER local/fixtures`.
+You use it in three stages:
+1. Declare your fixtures and tests, and make a `Plan` of them.
+2. Start a `Run` of that plan. Ask it for the next setup, test or teardown, perform that step, and report how it went, until the run has finished.
+3. Read the run's summary.
+
+The package does no input or output itself, and you choose the types of the parameters, values and errors.
+
+## A first run
+You need `stet` on your PATH, and a copy of this package. Run these commands in an empty folder, with the path of that copy in place of `PATH_TO_FIXTURES`. They make a project called `first`, and add the package to it.
+
+```sh
+stet new first tool empty
+cd first
+stet add PATH_TO_FIXTURES local/fixtures
+```
+Replace all that's in `src/main.stet` with this program. It has one test, which needs a session on a database. The database has two variants, so the test has two cases.
 
 ```stet
 import local/fixtures { Fixture, Plan, Run, SetupStep, Test, TestStep }
@@ -57,13 +72,22 @@ fn main() -> u8 {
   if summary.is_success() { 0 } else { 1 }
 }
 ```
+Then run it.
+
+```sh
+stet run
 ```
+It prints these lines.
+
+```text
 tear down session[db=postgres]
 tear down db[db=postgres]
 login[db=postgres]: passed
 login[db=sqlite]: skipped, as db[db=sqlite] failed
 ```
-demo/main.stet is a longer example, with a seeded database.
+**It exits with 1,** and is meant to. The example makes the setup of SQLite fail, so that case is skipped and the run isn't a success.
+
+There's a longer example, with a seeded database and a dry run. To see it, run `stet run demo/main.stet` in this package's folder. That exits with 1 too.
 
 ## Planning
 A fixture is `:per_test` unless you make it `:shared`, and costs 1 unless you say otherwise. A test becomes one *case* for each combination of the variants of the fixtures that it needs, directly or not. A fixture that no test depends on changes no plan, cost, printed name or run, but is still refused if it's faulty.
