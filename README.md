@@ -90,15 +90,19 @@ login[db=sqlite]: skipped, as db[db=sqlite] failed
 There's a longer example, with a seeded database and a dry run. To see it, run `stet run demo/main.stet` in this package's folder. That exits with 1 too.
 
 ## Planning
-A fixture is `:per_test` unless you make it `:shared`, and costs 1 unless you say otherwise. A test becomes one *case* for each combination of the variants of the fixtures that it needs, directly or not. A fixture that no test depends on changes no plan, cost, printed name or run, but is still refused if it's faulty.
+A fixture is `:per_test`, so that each case has its own setup of it, unless you make it `:shared`. It costs 1 unless you say otherwise. A fixture is *above* those that it needs, directly or not, and they're *under* it.
+
+A test becomes one *case* for each combination of the variants of the fixtures that it needs, directly or not. A fixture that no test depends on changes no plan, cost, printed name or run, but is still refused if it's faulty.
 
 | Call | What it does |
 |-|-|
-| `Plan.new(fixtures, tests)` | Makes a plan, or fails with a `Refusal` for a cycle, a missing fixture, a shared fixture that needs a per-test one, a repeated name, or a wrong `limit`, `late`, `alone` or `spoils`. An optional `max_cases` also refuses a plan with more cases than that. |
-| `plan.actions()` | Lists the steps in order, as for a dry run. |
-| `plan.cost()` | Adds up the costs of the setups. |
+| `Plan.new(fixtures, tests)` | It makes a plan, or fails with a `Refusal` for a cycle, a missing fixture, a shared fixture that needs a per-test one, a repeated name, or a wrong `limit`, `late`, `alone` or `spoils`. An optional `max_cases` also refuses a plan with more cases than that. |
+| `plan.actions()` | It lists the steps in order, without performing any. That's called the *dry run*. |
+| `plan.cost()` | It adds up the costs of the setups. |
 
-Only one variant of a shared fixture is up at a time, so the order of the cases matters. The fixture that costs most to switch, counting the shared ones that depend on it, goes through its variants once. Within each of those, the same is done for the next costliest, starting from the variant that it already has. A spoil weighs as much as a switch of that fixture, so the cases that spoil the costliest one come after its other cases in each variant. That's repeatable, but may miss the cheapest order.
+Only one variant of a shared fixture is up at a time, so the order of the cases matters. The fixture that costs most to switch, counting the shared ones that depend on it, goes through its variants once. Within each of those, the same is done for the next costliest, starting from the variant that it already has. That's repeatable, but may miss the cheapest order.
+
+A test can also *spoil* a shared fixture, which then has to be set up afresh (see [Taking turns](#taking-turns)). A spoil weighs as much as a switch of that fixture. So the cases that spoil the costliest one come after its other cases in each variant, and a cheaper one may be spoiled and set up again for each variant of a costlier one.
 
 **Grouping can cost more than the order declared.** Say `seed` costs 50 and needs `db`. Test `drop` needs and spoils `db`, `list` needs `seed`, and `wipe` needs `seed` and spoils `db`. In that order they would cost 52, but the plan runs `list` first, and costs 102.
 
@@ -114,12 +118,13 @@ A plan's size grows with the fixtures that each case depends on, directly or not
 ## Running
 | Call | What it does |
 |-|-|
-| `run.next()` | Returns a `:setup`, `:test` or `:teardown` step, or `:wait` if a step that's out has to be reported first, or `:finished`. |
-| `step.inputs[name]` | The value of a fixture that's in the test's or the fixture's `needs`. A teardown also has its own `step.value`. |
-| `step.fixture`, `step.case` | Its `name`, and `param(fixture)` for the variant of any fixture that it depends on, or its own. |
-| `setup_succeeded`, `setup_failed`, `test_passed`, `test_failed`, `teardown_succeeded`, `teardown_failed` | Report a step. Code that drops a step, or reports one twice, doesn't compile. |
-| `run.cancel()` | Hands out only teardowns from then on. |
-| `run.summary()` | Each case's outcome, and the setups and teardowns that failed. |
+| `run.next()` | It returns a `:setup`, `:test` or `:teardown` step, or `:wait` if a step that's out has to be reported first, or `:finished`. |
+| `step.inputs[name]` | This is the value of a fixture in the step's own `needs`. The values of those further under it aren't given. A teardown also has its own `step.value`. |
+| `step.fixture`, `step.case` | These have a `name`, and `param(fixture)` gives the step's own variant, or that of any fixture that it depends on. |
+| `setup_succeeded`, `setup_failed`, `test_passed`, `test_failed`, `teardown_succeeded`, `teardown_failed` | Each of these reports a step. A setup that failed gets no teardown. Code that drops a step, or reports one twice, doesn't compile. |
+| `run.cancel()` | The run hands out only teardowns from then on. |
+| `run.summary()` | It gives each case's outcome, and the setups and teardowns that failed, in the plan's order. A skipped case names the first of its setups that was reported as failed. |
+| `summary.is_success()` | It says whether the run has finished, with every case passed and no setup or teardown failed. So a run with no tests is a success, and a cancellation that cost no test doesn't count against a run. |
 
 - **Keep going until `:finished`,** even after `cancel`, since that's how the teardowns reach you. Report a step that you interrupted as failed. If a step may panic, perform it in `tasks.isolated`, so that you can still report it.
 - **To run steps at the same time,** take several before you report them. On `:wait`, ask again after the next report. Tests that are out together may share a fixture, unless they're declared to take turns. tests/workers.tests shows a pool of tasks.
@@ -178,7 +183,7 @@ const tests: List<Test> = [
 ```
 The dry run is: set up `cloud`, `a`, set up `cache`, `b`, tear down `cache`, tear down `cloud`.
 
-- **The teardown moves to the end of the plan.** Those that move come in the reverse of the order of their setups. The setups, the order of the cases and the cost don't change.
+- **The teardown moves to the end of the plan,** after the last case's other teardowns. Those that move come in the reverse of the order of their setups. The setups, the order of the cases and the cost don't change.
 - **In a run, it waits until every test has been reported or left out,** however many steps you take. After that it only waits for work that really uses its fixture, and for its turn on those under it. It never waits on account of a step that's left out.
 - **Only the last setup's teardown moves,** if the fixture is set up several times, for variants or after a spoil. That's the last in the plan, even if a failure leaves it out.
 - **The fixtures under a late one stay up for its teardown,** so theirs move too, even if they aren't marked.
