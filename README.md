@@ -191,53 +191,64 @@ The dry run is: set up `cloud`, `a`, set up `cache`, `b`, tear down `cache`, tea
 - **It can't move if a fixture under it is set up again afterwards,** in another variant or after a spoil, since only one setup of a fixture is up at a time. It then stays where it is without the mark, ahead of some tests. `plan.actions()` shows that.
 - **A per-test fixture that's marked late is refused** as `:late_per_test`.
 
-## What's proved
-Of `Plan.new`, for any declarations:
-- It never accepts a cycle, a missing fixture, a shared fixture that needs a per-test one, a repeated name, a limit below 1, or a per-test fixture that's late.
+## What's proved, and what's only tested
+The compiler has shown that the *proved* rules hold for any declarations, and for every order of reports, failures and cancellation, however many steps you take at once. The rules that are *only tested* have been tried on examples and random suites.
+
+### Making a plan
+These are proved:
+- `Plan.new` never accepts a cycle, a missing fixture, a shared fixture that needs a per-test one, a repeated name, a limit below 1, or a per-test fixture that's late.
 - It only lets a test spoil, or have alone, shared fixtures that the test depends on.
-- If a refusal names one of those faults, the fault is really there. For a cycle, that's checked on each refusal. **That sound declarations are accepted is only tested.**
+- If a refusal names one of those faults, the fault is really there. For a cycle, that's checked on each refusal.
 - The plan has one case for each combination of each test's variants, and no others.
 - A step's inputs are the fixtures in its declaration's `needs`, with none missing and none extra. A test *uses* one setup of each fixture that it depends on, directly or not, and no others. A setup or a teardown uses those of its inputs.
 - A step's parameters are declared variants, and the setups that it uses have the same ones.
 - No two cases use the same setup of a per-test fixture.
 
-Of `Run`, for every order of reports, failures and cancellation:
+These are only tested:
+- **Sound declarations get a plan.** Planning always comes back, and `max_cases` refuses no more and no less than it should.
+- The cases come in the order described above, and it's repeatable. The compiler does see to it that planning can't read a clock or anything else outside.
+- Fixtures that no test depends on change no plan and no run.
+- A shared fixture is reused, its variants never overlap, and each fixture is set up and torn down just when it should be.
+- `plan.actions()`, `plan.cost()`, `param` and the printed names give the right answers.
+
+### Running it
+These are proved, and hold with `limit`, `alone`, `spoils` and `late` too:
 - `next`, `cancel` and `summary` never panic, and nor does reporting a step to the run that it came from.
 - No step is handed out twice, and a setup has only one teardown.
 - A teardown is only handed out if its setup succeeded. When a run finishes, each setup that succeeded has had its teardown reported.
 - A setup's teardown isn't handed out while any step that uses that setup is out or still to come.
 - A step is only handed out if the setups that it uses succeeded. It has the plan's name and parameters, and the values that those setups reported for its inputs. A teardown has its own setup's value too.
 - A test is only left out if one of its setups failed, or the run was canceled. After a cancellation, only teardowns are handed out.
-- `next` always answers, and only says to wait while a step is out. So neither taking turns nor a late teardown ever leaves a caller stuck.
+- `next` always answers, and only says to wait while a step is out. So neither taking turns nor a late teardown ever leaves you stuck.
 - The summary has every case's outcome and every failed setup and teardown, with the errors that were reported. It's a success just when the run is over, every case passed and no step failed.
 
-All of that holds however many steps you take at once (see proved.stet), and with `limit`, `alone`, `spoils` and `late` too.
+These are only tested:
+- `next` hands out the earliest step that may go, and doesn't say to wait while one may.
+- Code that drops a step, reports one twice or copies a run doesn't compile. test/misuse.sh gives such code to the compiler.
 
-To take turns, a run goes by a list of who uses which fixtures, who has them alone or spoils them, and what their limits are. **That the run's list matches your declarations is only tested.** Going by the list, it's proved that:
+### Limits, having a fixture alone, and spoils
+The plan works out from your declarations who is a user of each fixture, who has it alone or spoils it, and what its limit is. **That it gets those right is only tested.** Provided that it does, these are proved:
 - A user is counted from when any of its steps is handed out until they've all been reported or left out.
 - No fixture has more users than its limit, or another user while a case has it alone.
 - A spoiling case only begins once every other case on that setup is over, or has been skipped and won't begin.
 
-For `late`, the planner marks a point after the last test, called the *barrier*. It's proved that no teardown after that point is handed out while a test is out or still to run. **That a late fixture's teardown is put there is only tested,** and it isn't put there if a fixture under it is spoiled or set up again afterwards.
+These are only tested:
+- A spoiled fixture is replaced, and nothing is set up on it once the spoiling case has begun.
+- `limit` and `alone` change neither the dry run nor the cost.
 
-**Where the proofs stop.** They assume that memory doesn't run out, and that the claims of Stet's `graph` and standard libraries hold. Generic code is proved for the types that this package tries it with. Your own program's first `stet prove` or release proves some of it again for your types, which takes a minute or so.
+### Late teardowns
+It's proved that a teardown which the plan has put off isn't handed out while a test is out or still to run.
 
-## What's checked at run time
-- `Plan.new` checks that the planner never uses a fixture after its teardown or puts a test behind the barrier, and `Run.new` that every setup has a teardown. `Run.new` also checks that the list of users fits the steps: a case that has begun only waits for its own steps, the barrier is no user's step, and a spoiling case is the last that's listed on its setup. The proofs rest on those checks. They aren't proved to pass, so a bug in the planner could panic there, but only before anything is set up.
-- A report checks that a step of its number and kind is out, and panics if not. That catches some steps that are given to the wrong run, but not all.
+These are only tested:
+- **The plan puts off the right teardowns,** in the right order. That includes a late fixture's own, and leaving it in place if a fixture under it is spoiled or set up again afterwards.
+- The mark changes nothing else in the dry run or the cost.
+- Once the tests are over, those teardowns wait for no unrelated step.
 
-## What's only tested
-- That planning always comes back, that sound declarations get a plan, and that `max_cases` refuses no more and no less than it should.
-- The order that grouping chooses, and that it's repeatable, though the compiler does see to it that planning can't read a clock or anything else outside.
-- That fixtures which no test depends on change no plan and no run.
-- That a shared fixture is reused, that its variants never overlap, and just when each fixture is set up and torn down.
-- That a run takes turns by just the `limit`, `alone` and `spoils` that you declared.
-- That `next` hands out the earliest step that may go, and doesn't say to wait while one may.
-- That a spoiled fixture is replaced, and that nothing is set up on it once the spoiling case has begun.
-- That `limit` and `alone` change neither the dry run nor the cost.
-- Which teardowns `late` moves and in what order, that none moves past a spoil under it, that it changes nothing else in the dry run or the cost, and that once the tests are over they wait for no unrelated step.
-- How the time and memory of planning and running grow.
-- `plan.actions()`, `plan.cost()`, `param`, and how things print.
-- That code which drops a step, reports one twice or copies a run doesn't compile. test/misuse.sh gives such code to the compiler.
+### Where the proofs stop
+- **They rest on checks that `Plan.new` and `Run.new` make on every call.** These check that no fixture is used after its teardown, that every setup has one, and that no test comes after a teardown that was put off. They also check that a case which has begun only waits for its own steps, that none of its steps is put off without the others, and that a spoiling case is the last on its setup. The checks aren't proved to pass, so a bug in the planner could panic there, but only before anything is set up.
+- **They assume that you report each step to its own run.** A report panics unless a step of that kind and place in the plan is out. That catches some mix-ups, but not all.
+- **They assume that memory doesn't run out,** and that the claims of Stet's `graph` and standard libraries hold.
+- **Generic code is proved for the types that this package tries it with.** Your own program's first `stet prove` or release proves some of it again for your types, which takes a minute or so.
+- **Time and memory are only tested.** test/large.stet plans and runs suites of up to 200,000 cases or 100,000 fixtures, each in a few seconds at most. test/parameters.stet checks that parameters add little to planning's time, and test/own_fixtures.stet that turns on a test's own fixtures add little to a run's.
 
-Besides examples, random suites are run with random overlaps, failures and cancellations, and audited against a separate model. A second model predicts every answer of `next`. test/large.stet plans and runs suites of up to 200,000 cases or 100,000 fixtures, each in a few seconds at most. test/parameters.stet checks that parameters add little to planning's time, and test/own_fixtures.stet that turns on a test's own fixtures add little to a run's.
+The random suites are run with random overlaps, failures and cancellations, and audited against a separate model. A second model predicts every answer of `next`. To check it all yourself, run `stet prove` and then `stet test --scripts` in this package's folder.
