@@ -112,6 +112,8 @@ pub fn Layout.begin_moved_teardowns(edit self) {
 
 pub fn Layout.add_case(edit self, uses: [StepId]) -> StepId {
   require uses.all(setup => @is_up(setup)), @includes_indirect_uses(uses), @first_moved is none
+  claim result == old @kinds.size
+  claim @kinds == old @kinds + [:case] and @uses == old @uses + [copy uses]
 
   step = @kinds.size
   add_user(edit @users, uses)
