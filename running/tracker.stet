@@ -162,7 +162,7 @@ pub fn Tracker.next(edit self) -> Turn {
   @close_if_due()
   loop {
     decreases @dispatcher.schedule.unended_count()
-    invariant not @is_due_to_close()
+    invariant not @is_due_to_close()  // Only a report or a cancellation can end the tests.
     invariant every step in 0..@statuses.size {
       @statuses[step] == old @statuses[step]
         or (old @statuses[step] is :pending and @statuses[step] is :unneeded)
@@ -223,7 +223,11 @@ fn Tracker.advance(edit self) -> Turn? {
 
   proof needed_users_are_not_gone(self)
   step = take_step(edit @dispatcher, @layout, @statuses) else {
-    return if @dispatcher.schedule.started_count > 0 { :wait } else { :finished }
+    if @dispatcher.schedule.started_count > 0 { return :wait }
+
+    // No test is ever deferred, so they're all over, and the moved teardowns have had their turn.
+    prove @are_tests_over() and not @dispatcher.schedule.has_deferred()
+    return :finished
   }
 
   proof if @dispatcher.roster().by_step.get(step) is some(id)

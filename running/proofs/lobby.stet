@@ -68,15 +68,4 @@ proof fn one_more_place(more: [Heap<Place>], fewer: [Heap<Place>], place: Place)
   claim has_one_more(more, fewer, place)
 
   prove identical(more, fewer.with_item_at(place.line, more[place.line]))
-  prove every roster: Roster {
-    exits_of(more[place.line].items(), roster)
-      == exits_of(fewer[place.line].items(), roster) + exits_from(place, roster)
-  } by {
-    one_more_exit(more[place.line].items(), fewer[place.line].items(), place, roster)
-  }
-}
-
-proof fn one_more_exit(more: [Place], fewer: [Place], place: Place, roster: Roster) {
-  require is_permutation(more, fewer + [place])
-  claim exits_of(more, roster) == exits_of(fewer, roster) + exits_from(place, roster)
 }
